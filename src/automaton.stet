@@ -1,0 +1,62 @@
+// The simulated machine, for the length of one stroke. Only this side knows where the pen truly is.
+import arrays
+import random { Rng }
+import ./hardware { Arms, Commands, Reading, Readings }
+import ./hardware { counts_per_radian, joint_count, stroke_ticks }
+import ./joint { Joint }
+import ./linkage
+import ./pen { Pen }
+
+// The pen's place is noted once in this many ticks, in which it moves about a millimeter at most.
+pub const ticks_per_sample = 10
+
+// The joints ring at about the pace of the writing, and out of step, which makes the scrawl.
+const ringing_hertz = [3.9, 3.3, 4.5]
+
+// Both are in radians to either side. A hundredth of a radian moves the pen by about a millimeter.
+pub data Flaws { slack: F64 = 0.006, noise: F64 = 0.004 }
+
+pub type Automaton {
+  joints: [Joint; joint_count],
+  noise: F64,
+  rng: Rng,
+  ticks: Size = 0,
+  pub readonly path: List<Pen>,
+}
+
+// Returns a machine at rest, with each arm somewhere in its slack.
+pub fn Automaton.new(flaws: Flaws, take rng: Rng) -> Automaton {
+  joints = arrays.map(ringing_hertz, hertz => {
+    Joint(hertz, flaws.slack, flaws.slack * (2.0 * rng.float() - 1.0))
+  })
+
+  path = List.filled(stroke_ticks / ticks_per_sample, Pen {})
+  Automaton { joints, noise: flaws.noise, rng, path }
+}
+
+pub Automaton is Arms {
+  fn tick(edit self, commands: Commands) -> Readings {
+    var readings: Readings = [0; joint_count]
+    for at in 0..joint_count {
+      @joints[at].tick(F64(commands[at]) * (1.0 / counts_per_radian))
+      readings[at] = sense(@joints[at].angle + @noise * triangular(@rng.next()))
+    }
+
+    if @ticks % ticks_per_sample == 0 {
+      @path[@ticks / ticks_per_sample] = linkage.pen_at(arrays.map(@joints, joint => joint.angle))
+    }
+
+    @ticks += 1
+    readings
+  }
+}
+
+// Turns random bits into a number between -1 and 1 that's likeliest to be near 0.
+fn triangular(bits: u64) -> F64 {
+  F64(Int(bits >> 32) - Int(bits & 0xffff_ffff)) / F64(1 << 32)
+}
+
+fn sense(angle: F64) -> Reading {
+  counts = (angle * counts_per_radian).to_int() else panic("an angle is finite")
+  Reading.of(counts) else panic("the end stops keep an arm within its sensor's range")
+}
