@@ -1,0 +1,53 @@
+// Puts the firmware in the automaton, and marks each attempt against the copybook.
+import arrays
+import random
+import ./automaton { Automaton, Flaws, ticks_per_sample }
+import ./copybook
+import ./firmware { Firmware, Table }
+import ./hardware { Arms, Command, counts_per_radian, stroke_ticks }
+import ./linkage
+import ./pen { Pen }
+
+// Where the pen went, and how many millimeters that was from where it should have been. Moments
+// when the copybook's pen is lifted aren't marked.
+pub data Attempt { path: List<Pen>, rms_error: F64, worst_error: F64 }
+
+pub type Lesson { seed: u64, flaws: Flaws, model: List<Pen>, firmware: Firmware }
+
+// The first table is the goal itself, which would be right if the arms were rigid.
+pub fn Lesson.new(seed: u64, flaws: Flaws = Flaws {}) -> Lesson {
+  model = copybook.motion(stroke_ticks)
+  goal: Table = model.map(at => arrays.map(linkage.angles_for(at), to_command))
+  Lesson { seed, flaws, model, firmware: Firmware(goal, goal) }
+}
+
+fn to_command(angle: F64) -> Command {
+  counts = (angle * counts_per_radian).round().to_int() else panic("the arms reach the phrase")
+  Command.of(counts) else panic("the phrase is within the motors' limits")
+}
+
+pub fn Lesson.attempt(edit self) -> Attempt {
+  var machine = Automaton(@flaws, random.new(@seed))
+  stroke(edit @firmware, edit machine)
+  mark(machine.path, @model)
+}
+
+fn stroke(edit firmware: Firmware, edit machine: Automaton) {
+  claim never allocates
+
+  with Arms = edit machine { firmware.play() }
+}
+
+fn mark(path: [Pen], model: [Pen]) -> Attempt {
+  var squares = 0.0, worst_error = 0.0, count = 0
+  for sample, at in path {
+    wanted = model[sample * ticks_per_sample]
+    if not wanted.is_down() { continue }
+    error = at.distance_to(wanted)
+    squares += error * error
+    worst_error = max(worst_error, error)
+    count += 1
+  }
+
+  Attempt { path, rms_error: (squares / F64(count)).sqrt(), worst_error }
+}
