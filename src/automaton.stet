@@ -11,17 +11,26 @@ import ./pen { Pen }
 pub const ticks_per_sample = 10
 
 // The joints ring at about the pace of the writing, and out of step, which makes the scrawl.
-const ringing_hertz = [3.9, 3.3, 4.5]
+const ringing_hertz = [4.8, 4.2, 5.2]
 
-// Both are in radians to either side. A hundredth of a radian moves the pen by about a millimeter.
-pub data Flaws { slack: F64 = 0.006, noise: F64 = 0.004 }
+// The slack to either side, and the noise's standard deviation, in radians. A hundredth of a radian
+// moves the pen by about a millimeter.
+pub data Flaws { slack: F64 = 0.02, noise: F64 = 0.003 }
+
+// A sensor's noise wanders, and forgets this share of itself at each tick. Noise that was new at
+// every tick would all but vanish in the firmware's smoothing.
+const noise_decay = 0.02
+
+// Scales the kick at each tick, whose variance is 1/6, so that the noise's comes to 1.
+const noise_kick = (6.0 * noise_decay * (2.0 - noise_decay)).sqrt()
 
 pub type Automaton {
   joints: [Joint; joint_count],
   noise: F64,
+  wander: [F64; joint_count] = [0.0; joint_count],
   rng: Rng,
   ticks: Size = 0,
-  pub readonly path: List<Pen>,
+  path: List<Pen>,
 }
 
 // Returns a machine at rest, with each arm somewhere in its slack.
@@ -34,12 +43,15 @@ pub fn Automaton.new(flaws: Flaws, take rng: Rng) -> Automaton {
   Automaton { joints, noise: flaws.noise, rng, path }
 }
 
+pub fn Automaton.into_path(take self) -> List<Pen> { take @path }
+
 pub Automaton is Arms {
   fn tick(edit self, commands: Commands) -> Readings {
     var readings: Readings = [0; joint_count]
     for at in 0..joint_count {
       @joints[at].tick(F64(commands[at]) * (1.0 / counts_per_radian))
-      readings[at] = sense(@joints[at].angle + @noise * triangular(@rng.next()))
+      @wander[at] += noise_kick * triangular(@rng.next()) - noise_decay * @wander[at]
+      readings[at] = sense(@joints[at].angle + @noise * @wander[at])
     }
 
     if @ticks % ticks_per_sample == 0 {

@@ -1,16 +1,13 @@
-import ./hardware { Command, motor_limit }
+import ./hardware { Command, motor_limit, sensor_limit }
 
-// Holds the commands for a whole stroke, and returns the last thousand readings.
+// Holds the commands for a whole stroke, and returns the readings.
 fn hold(edit machine: Automaton, commands: Commands) -> List<Readings> {
-  with Arms = edit machine {
-    for _ in 0..stroke_ticks - 1000 { _ = Arms.tick(commands) }
-    List.filled_by(1000, _ => Arms.tick(commands))
-  }
+  with Arms = edit machine { List.filled_by(stroke_ticks, _ => Arms.tick(commands)) }
 }
 
 test "a flawless machine ends up where it's told, and its sensors say so" {
   var machine = Automaton(Flaws { slack: 0.0, noise: 0.0 }, random.new(1))
-  last = hold(edit machine, [100_000, -200_000, 300_000])[999]
+  last = hold(edit machine, [100_000, -200_000, 300_000])[stroke_ticks - 1]
   for at, wanted in [100_000, -200_000, 300_000] { expect (Int(last[at]) - wanted).abs() <= 1 }
   expect machine.path[0].distance_to(Pen {}) < 0.001
   expect machine.path[4999].distance_to(linkage.pen_at([0.1, -0.2, 0.3])) < 0.001
@@ -20,8 +17,9 @@ test "noise is slight and unbiased, and is in the sensors and not the pen" {
   var machine = Automaton(Flaws { slack: 0.0 }, random.new(1))
   sensor = each(0..joint_count)
   errors = hold(edit machine, [0, 0, 0]).map(readings => Int(readings[sensor]))
-  expect errors.all(error => error.abs() <= 4000) and errors.any(error => error.abs() > 3000)
-  expect (errors.sum() / errors.size).abs() < 200
+  deviation = F64(errors.sum(error => error * error) / errors.size).sqrt()
+  expect 2700.0 < deviation < 3300.0
+  expect (errors.sum() / errors.size).abs() < 400
   expect machine.path.all(at => at.distance_to(Pen {}) < 1e-9)
 }
 
@@ -40,4 +38,9 @@ test "shaking the arms as hard as the motors can breaks nothing" (half_period: u
   }
 
   expect machine.path.all(at => at.x.is_finite() and at.y.is_finite())
+}
+
+test "the worst noise at an end stop is within the sensor's range" {
+  worst = linkage.end_stop + Flaws {}.noise * noise_kick / noise_decay
+  expect worst * counts_per_radian < F64(sensor_limit)
 }

@@ -12,7 +12,13 @@ import ./pen { Pen }
 // when the copybook's pen is lifted aren't marked.
 pub data Attempt { path: List<Pen>, rms_error: F64, worst_error: F64 }
 
-pub type Lesson { seed: u64, flaws: Flaws, model: List<Pen>, firmware: Firmware }
+pub type Lesson {
+  seed: u64,
+  flaws: Flaws,
+  model: List<Pen>,
+  firmware: Firmware,
+  attempts: Size = 0,
+}
 
 // The first table is the goal itself, which would be right if the arms were rigid.
 pub fn Lesson.new(seed: u64, flaws: Flaws = Flaws {}) -> Lesson {
@@ -26,10 +32,14 @@ fn to_command(angle: F64) -> Command {
   Command.of(counts) else panic("the phrase is within the motors' limits")
 }
 
+// Writes the phrase once, and learns from it. Each attempt has its own stream of random numbers, so
+// only the table carries over from one to the next.
 pub fn Lesson.attempt(edit self) -> Attempt {
-  var machine = Automaton(@flaws, random.new(@seed))
+  var machine = Automaton(@flaws, random.stream(@seed, @attempts))
   stroke(edit @firmware, edit machine)
-  mark(machine.path, @model)
+  @firmware.learn()
+  @attempts += 1
+  mark(machine.into_path(), @model)
 }
 
 fn stroke(edit firmware: Firmware, edit machine: Automaton) {
@@ -38,7 +48,7 @@ fn stroke(edit firmware: Firmware, edit machine: Automaton) {
   with Arms = edit machine { firmware.play() }
 }
 
-fn mark(path: [Pen], model: [Pen]) -> Attempt {
+fn mark(take path: List<Pen>, model: [Pen]) -> Attempt {
   var squares = 0.0, worst_error = 0.0, count = 0
   for sample, at in path {
     wanted = model[sample * ticks_per_sample]
