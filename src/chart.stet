@@ -1,0 +1,54 @@
+// Plots each attempt's error on a log scale, so that both the fall and the floor can be seen.
+import ./canvas { Canvas, cell_height }
+
+// A decade apart, in millimeters.
+const labels = ["10", "1", "0.1", "0.01"]
+const top_micrometers = 10_000.0
+const label_columns = 4
+
+// The axis of attempts doubles from this whenever it's full.
+const first_span = 25
+
+pub const min_rows = labels.size + 2
+pub const min_columns = label_columns + 12
+
+// Returns at most `rows` lines. The errors are in micrometers.
+pub fn draw(errors: [u32], columns: Size, rows: Size) -> List<Text> {
+  require columns >= min_columns, rows >= min_rows
+
+  decade_rows = (rows - 3) / (labels.size - 1)
+  var plot = Canvas(columns - label_columns - 1, decade_rows * (labels.size - 1) + 1)
+  var span = first_span
+  while span < errors.size { span *= 2 }
+
+  // Each column of dots shows one attempt, and is joined to the column before it.
+  var previous: Int? = none
+  for x in 0..plot.width() {
+    error = errors.get(x * (span - 1) / (plot.width() - 1)) else break
+    y = height_of(error, decade_rows, plot.height())
+    from = previous else y
+    for between in min(from + 1, y)..=max(from - 1, y) { plot.dot(x, between) }
+    previous = y
+  }
+
+  var lines = List.filled_by(plot.rows, row => {
+    (label, axis) = if row % decade_rows == 0 {
+      (labels[row / decade_rows], "┤")
+    } else {
+      ("", "│")
+    }
+
+    "{label.pad_start(label_columns)}{axis}{plot.row_text(row)}"
+  })
+
+  margin = " ".repeat(label_columns)
+  lines.push("{margin}└{"─".repeat(plot.columns)}")
+  lines.push("{margin} 1{"{span}".pad_start(plot.columns - 1)}")
+  lines
+}
+
+// A label's value is in the middle of its row. An error that's off the scale is drawn at its edge.
+fn height_of(micrometers: u32, decade_rows: Int, height: Int) -> Int {
+  decades = (top_micrometers / F64(micrometers)).log10()
+  (decades * F64(decade_rows * cell_height) + F64(cell_height) / 2.0).to_int_clamped(0, height - 1)
+}

@@ -1,0 +1,26 @@
+test "an error is drawn level with its label" {
+  expect draw(List.filled(25, u32(1000)), 16, 6) == [
+    "  10┤           ",
+    "   1┤⠤⠤⠤⠤⠤⠤⠤⠤⠤⠤⠤",
+    " 0.1┤           ",
+    "0.01┤           ",
+    "    └───────────",
+    "     1        25",
+  ]
+}
+
+test "a sudden fall is drawn as an unbroken line" {
+  lines = draw([10_000, 10], 16, 6)
+  expect lines[..4].map(line => line.char_list()[5]) == ['⢄', '⢸', '⢸', '⠸']
+}
+
+test "the axis doubles to hold every attempt" {
+  expect draw(List.filled(26, u32(1)), 16, 6)[5].ends_with(" 50")
+  expect draw(List.filled(400, u32(1)), 16, 6)[5].ends_with(" 400")
+}
+
+test "any errors fit the space that's given" (errors: List<u32>, wider: u8, taller: u8) {
+  lines = draw(errors, min_columns + Int(wider), min_rows + Int(taller))
+  expect lines.size <= min_rows + Int(taller)
+  expect lines.all(line => line.char_count() == min_columns + Int(wider))
+}
