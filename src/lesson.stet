@@ -12,12 +12,13 @@ import ./pen { Pen }
 // when the copybook's pen is lifted aren't marked.
 pub data Attempt { path: List<Pen>, rms_error: F64, worst_error: F64 }
 
+// The history has each attempt's rms error, in micrometers.
 pub type Lesson {
   seed: u64,
   flaws: Flaws,
   model: List<Pen>,
   firmware: Firmware,
-  attempts: Size = 0,
+  pub readonly history: List<u32> = [],
 }
 
 // The first table is the goal itself, which would be right if the arms were rigid.
@@ -35,11 +36,16 @@ fn to_command(angle: F64) -> Command {
 // Writes the phrase once, and learns from it. Each attempt has its own stream of random numbers, so
 // only the table carries over from one to the next.
 pub fn Lesson.attempt(edit self) -> Attempt {
-  var machine = Automaton(@flaws, random.stream(@seed, @attempts))
+  var machine = Automaton(@flaws, random.stream(@seed, @history.size))
   stroke(edit @firmware, edit machine)
   @firmware.learn()
-  @attempts += 1
-  mark(machine.into_path(), @model)
+  marked = mark(machine.into_path(), @model)
+  @history.push(to_micrometers(marked.rms_error))
+  marked
+}
+
+fn to_micrometers(error: F64) -> u32 {
+  u32((error * 1000.0).round().to_int() else panic("the end stops keep the pen's place finite"))
 }
 
 fn stroke(edit firmware: Firmware, edit machine: Automaton) {
