@@ -46,8 +46,7 @@ fn travel(edit points: List<Pen>, to: Pen) {
   steps = 2 + ((from.distance_to(to) / travel_step).to_int() else panic("the lettering is finite"))
   for step in 1..=steps {
     time = F64(step) / F64(steps)
-    share = time * time * (3.0 - 2.0 * time)
-    points.push(Pen { x: from.x + share * (to.x - from.x), y: from.y + share * (to.y - from.y) })
+    points.push(from.toward(to, time * time * (3.0 - 2.0 * time)))
   }
 }
 

@@ -25,3 +25,12 @@ pub fn Pen.line_width(self) -> F64 {
 pub fn Pen.distance_to(self, other: Pen) -> F64 {
   ((@x - other.x).powi(2) + (@y - other.y).powi(2)).sqrt()
 }
+
+// Returns the pen when it has gone this share of the way to `other`.
+pub fn Pen.toward(self, other: Pen, share: F64) -> Pen {
+  Pen {
+    x: @x + share * (other.x - @x),
+    y: @y + share * (other.y - @y),
+    depth: @depth + share * (other.depth - @depth),
+  }
+}
