@@ -1,0 +1,42 @@
+// The table file, which has all that a lesson needs to go on where it stopped:
+//
+//   the signature  a line of text that says what the file is
+//   the progress   in Stet's binary format, whose reader checks every range and size
+//   4 bytes        the CRC-32 of all that comes before, little-endian
+import bytes { Bytes }
+import crc
+import ./firmware { Table }
+
+const signature = "copperplate table\n"
+const checksum_size = 4
+
+// The history has each attempt's rms error, in micrometers.
+pub data Progress { seed: u64, history: List<u32>, table: Table }
+
+Progress is Bytes { is_saved = true }
+
+pub table Damage | message: LogLine {
+  not_a_table    | "it isn't a table file"
+  bad_checksum   | "it's damaged, as its checksum doesn't match"
+  bad_contents   | "it doesn't hold a table that these motors can play"
+}
+
+pub fn encode(progress: Progress) -> List<u8> { seal(bytes.encode(progress)) }
+
+pub fn decode(file: [u8]) -> Progress fails Damage {
+  bytes.try_decode<Progress>(unseal(file)) else fail :bad_contents
+}
+
+fn seal(contents: [u8]) -> List<u8> {
+  var file = copy signature.bytes
+  file.extend(contents)
+  file.put_le32(crc.crc32(0, file))
+  file
+}
+
+fn unseal(file: [u8]) -> [u8] fails Damage {
+  if not file.starts_with(signature) { fail :not_a_table }
+  end = file.size - checksum_size
+  if end < signature.size or file.load_le32(end) != crc.crc32(0, file[..end]) { fail :bad_checksum }
+  file[signature.size..end]
+}

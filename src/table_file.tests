@@ -1,0 +1,49 @@
+import ./hardware { Commands, motor_limit, stroke_ticks }
+
+fn progress_with(seed: u64, history: [u32], commands: Commands) -> Progress {
+  var table: Table = List.filled_by(stroke_ticks, tick => [i32(tick), 0, -1])
+  for tick in 0..stroke_ticks by 7 { table[tick] = commands }
+  Progress { seed, history, table }
+}
+
+test "progress reloads exactly" (seed: u64, history: List<u32>, commands: Commands) {
+  progress = progress_with(seed, history, commands)
+  expect decode(encode(progress)) == progress
+}
+
+test "the seal, checked against another program's CRC-32" {
+  expect seal("abc") == concat(["copperplate table\nabc", u32(0x781bd331).le_bytes()])
+}
+
+test "every flipped bit, every cut and any extra byte breaks the seal" {
+  file = seal("some contents")
+  for at in 0..file.size {
+    expect unseal(file[..at]) fails _
+    for bit in 0..8 {
+      var flipped = copy file
+      flipped[at] ^= u8(1) << bit
+      expect unseal(flipped) fails _
+    }
+  }
+
+  for extra in 0..=255 { expect unseal(file + [u8(extra)]) fails :bad_checksum }
+}
+
+// The same fields as Progress, with none of its rules.
+data Forgery is Bytes { seed: u64 = 1, history: List<u32> = [], table: List<[i32; 3]> }
+
+fn forged(ticks: Size, last: i32) -> List<u8> {
+  var table = List.filled(ticks, [i32(0); 3])
+  table[ticks - 1][2] = last
+  seal(bytes.encode(Forgery { table }))
+}
+
+test "a good checksum doesn't let in a bad table" {
+  expect decode(forged(stroke_ticks, motor_limit)).table[stroke_ticks - 1][2] == motor_limit
+  expect decode(forged(stroke_ticks, motor_limit + 1)) fails :bad_contents
+  expect decode(forged(stroke_ticks, -motor_limit - 1)) fails :bad_contents
+  expect decode(forged(stroke_ticks - 1, 0)) fails :bad_contents
+  expect decode(forged(stroke_ticks + 1, 0)) fails :bad_contents
+}
+
+test "nor does it let in junk" (junk: List<u8>) { expect decode(seal(junk)) fails :bad_contents }
