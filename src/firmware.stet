@@ -29,9 +29,12 @@ type Errors = List<[Error; joint_count]> where it.size == stroke_ticks
 // The goal is what the sensors should read, and the table is what the motors are told.
 pub type Firmware { goal: Table, pub readonly table: Table, errors: Errors }
 
-pub fn Firmware.new(take goal: Table, take table: Table) -> Firmware {
-  Firmware { goal, table, errors: List.filled(stroke_ticks, [0; joint_count]) }
+// The first table is the goal itself, which would be right if the arms were rigid.
+pub fn Firmware.new(goal: Table) -> Firmware {
+  Firmware { goal, table: goal, errors: List.filled(stroke_ticks, [0; joint_count]) }
 }
+
+pub fn Firmware.load(edit self, take table: Table) { @table = table }
 
 // Plays the table with no feedback, and records how far each joint strayed.
 pub fn Firmware.play(edit self) uses Arms {

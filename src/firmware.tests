@@ -14,14 +14,15 @@ fn steady(commands: Commands) -> Table { List.filled(stroke_ticks, commands) }
 
 test "it plays the table in order, and records the goal less each reading" {
   table: Table = List.filled_by(stroke_ticks, tick => [i32(tick), i32(-tick), 7])
-  var firmware = Firmware(steady([10, 20, 30]), table), arms = StuckArms { readings: [1, 25, -3] }
+  var firmware = Firmware(steady([10, 20, 30])), arms = StuckArms { readings: [1, 25, -3] }
+  firmware.load(table)
   with Arms = edit arms { firmware.play() }
   expect arms.played == table
   expect firmware.errors.all(errors => errors == [9, -5, 33])
 }
 
 test "an error is added to the table earlier, smoothed, and scaled by the gain" {
-  var firmware = Firmware(steady([0, 0, 0]), steady([0, 0, 0]))
+  var firmware = Firmware(steady([0, 0, 0]))
   for tick in 19_990..=20_010 { firmware.errors[tick][1] = 600_000 }
   firmware.learn()
 
@@ -35,13 +36,13 @@ test "an error is added to the table earlier, smoothed, and scaled by the gain" 
 }
 
 test "a steady table with no error stays as it is" (commands: Commands) {
-  var firmware = Firmware(steady(commands), steady(commands))
+  var firmware = Firmware(steady(commands))
   firmware.learn()
   expect firmware.table == steady(commands)
 }
 
 test "jammed arms drive the commands to the motors' limits and no further" {
-  var firmware = Firmware(steady([0, 0, 0]), steady([0, 0, 0]))
+  var firmware = Firmware(steady([0, 0, 0]))
   for _ in 0..8 {
     with Arms = StuckArms { readings: [-sensor_limit, sensor_limit, 0] } { firmware.play() }
     firmware.learn()

@@ -7,6 +7,7 @@ import ./firmware { Firmware, Table }
 import ./hardware { Arms, Command, counts_per_radian, stroke_ticks }
 import ./linkage
 import ./pen { Pen }
+import ./table_file { Progress }
 
 // Where the pen went, and how many millimeters that was from where it should have been. Moments
 // when the copybook's pen is lifted aren't marked.
@@ -21,11 +22,21 @@ pub type Lesson {
   pub readonly history: List<u32> = [],
 }
 
-// The first table is the goal itself, which would be right if the arms were rigid.
 pub fn Lesson.new(seed: u64, flaws: Flaws = Flaws {}) -> Lesson {
   model = copybook.motion(stroke_ticks)
   goal: Table = model.map(at => arrays.map(linkage.angles_for(at), to_command))
-  Lesson { seed, flaws, model, firmware: Firmware(goal, goal) }
+  Lesson { seed, flaws, model, firmware: Firmware(goal) }
+}
+
+pub fn Lesson.resume(take progress: Progress) -> Lesson {
+  var lesson = Lesson(progress.seed)
+  lesson.history = take progress.history
+  lesson.firmware.load(take progress.table)
+  lesson
+}
+
+pub fn Lesson.progress(self) -> Progress {
+  Progress { seed: @seed, history: @history, table: @firmware.table }
 }
 
 fn to_command(angle: F64) -> Command {

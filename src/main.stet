@@ -4,18 +4,36 @@ import tasks
 import terminal
 import ./display { Window }
 import ./lesson { Lesson }
+import ./table_file
 
 type Count = Int where it >= 1, "must be at least 1"
 
+const default_seed = 1
+
 // Watch a wobbly automaton teach itself to write copperplate.
 data Options {
-  attempts: Count = 200,    // how many attempts to make
-  seed: u64 = 1,            // chooses the noise and the slack's starting places
+  attempts: Count = 200,    // how many more attempts to make
+  seed: u64?,               // chooses the noise (1 by default, or the loaded lesson's)
   pause: Duration = 100ms,  // how long to show each attempt; 0s turns pauses off
+  load: cli.File?,          // resume the lesson in this table file
+  save: cli.File?,          // save the table to this file when the lesson stops
 }
 
 Options is cli.Cli {
   attempts as "-n --attempts N", seed as "--seed N", pause as "--pause TIME"
+}
+
+type OtherSeed { saved: u64 }
+
+fn load(file: Path, seed: u64?) -> Lesson {
+  progress = table_file.decode(io.read(file))
+  if seed is some(given) and given != progress.seed { fail OtherSeed { saved: progress.seed } }
+  Lesson.resume(progress)
+}
+
+fn start(options: Options) -> Lesson {
+  file = options.load else return Lesson(options.seed else default_seed)
+  load(file.path(), options.seed)
 }
 
 // Returns none unless the output is a terminal that can redraw.
@@ -46,9 +64,31 @@ fn teach(edit practice: Lesson, options: Options) {
   }
 }
 
+fn run(options: Options) -> u8 {
+  var practice = start(options) catch e {
+    return match e {
+      io.Error(error) => io.report(1, "copperplate: can't load {error}")
+      table_file.Damage(damage) => io.report(1, "copperplate: refused the table: {damage.message}")
+      OtherSeed(other) => io.report(2, "copperplate: that lesson's seed is {other.saved}")
+    }
+  }
+
+  // What was learned is saved even if it couldn't be shown.
+  var exit_code: u8 = 0
+  teach(edit practice, options) catch e {
+    exit_code = io.report(3, "copperplate: output was lost: {e}")
+  }
+
+  if options.save is some(file) {
+    io.save(file.path(), table_file.encode(practice.progress())) catch e {
+      return io.report(1, "copperplate: can't save {e}")
+    }
+  }
+
+  exit_code
+}
+
 fn main() -> u8 {
   options = cli.read<Options>("copperplate") catch e { return cli.report(e) }
-  var practice = Lesson(options.seed)
-  teach(edit practice, options) catch e { return io.report(3, "copperplate: output was lost: {e}") }
-  0
+  run(options)
 }

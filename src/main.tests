@@ -1,6 +1,7 @@
 // These tests run the real main on a simulated machine.
 import extra/tui
-import server/scenarios { HostProcess, run_command, start_command }
+import server/scenarios { CommandResult, HostProcess, run_command, start_command }
+import server/scenarios { check_all_or_nothing, check_concurrent, read_file_bytes, write_file }
 
 fn with_tool(scene: fn()) { scenarios.run(main, autostart: false, scene) }
 
@@ -41,5 +42,75 @@ test "a wrong option is refused" with scenarios {
   with_tool(() => {
     result = run_command(each("-n 0", "-n many", "--seed -1", "--pause soon", "--gain 2"))
     expect result.exit_code == 2 and result.stdout == "" and result.stderr != ""
+  })
+}
+
+fn saved(name: Str) -> List<u8> { read_file_bytes(name) else panic("the table was saved") }
+
+test "a resumed lesson matches an uninterrupted one" with scenarios {
+  before = each(1, 3)
+  seed_again = each("", " --seed 9")
+  with_tool(() => {
+    whole = run_command("-n 4 --seed 9 --save whole")
+    first = run_command("-n {before} --seed 9 --save parts")
+    rest = run_command("-n {4 - before} --load parts --save parts{seed_again}")
+    expect whole.exit_code == 0 and first.exit_code == 0 and rest.exit_code == 0
+    expect first.stdout + rest.stdout == whole.stdout
+    expect saved("parts") == saved("whole")
+  })
+}
+
+test "a lesson isn't resumed with another seed" with scenarios {
+  with_tool(() => {
+    _ = run_command("-n 1 --seed 9 --save t")
+    expect run_command("--load t --seed 8")
+      == CommandResult { exit_code: 2, stderr: "copperplate: that lesson's seed is 9\n" }
+  })
+}
+
+fn expect_refused(file: [u8], reason: Str) {
+  write_file("bad", file)
+  expect run_command("--load bad --save bad")
+    == CommandResult { exit_code: 1, stderr: "copperplate: refused the table: {reason}\n" }
+  expect saved("bad") == file
+}
+
+test "a damaged table is refused, and left as it is" with scenarios {
+  with_tool(() => {
+    _ = run_command("-n 1 --save t")
+    var file = saved("t")
+    expect_refused(file[..file.size - 1], "it's damaged, as its checksum doesn't match")
+    file[file.size / 2] ^= 1
+    expect_refused(file, "it's damaged, as its checksum doesn't match")
+    expect_refused("", "it isn't a table file")
+    expect_refused("Dear Sir,\n", "it isn't a table file")
+  })
+}
+
+test "a file that can't be read or written is reported" with scenarios {
+  with_tool(() => {
+    missing = "no such file or folder\n"
+    expect run_command("--load t")
+      == CommandResult { exit_code: 1, stderr: "copperplate: can't load \"t\": {missing}" }
+    unsaved = run_command("-n 1 --save no/t")
+    expect unsaved.exit_code == 1
+      and unsaved.stderr == "copperplate: can't save \"no/t\": {missing}"
+  })
+}
+
+test "whatever fails in a save, the file has the old table or the new one" with scenarios {
+  set_time_limit(120s)
+  with_tool(() => {
+    _ = run_command("-n 1 --save t")
+    check_all_or_nothing("-n 1 --seed 2 --save t")
+  })
+}
+
+test "a save doesn't disturb another run that uses the same file" with scenarios {
+  set_time_limit(120s)
+  other = each("-n 1 --load t", "-n 1 --seed 3 --save t")
+  with_tool(() => {
+    _ = run_command("-n 1 --save t")
+    check_concurrent("-n 1 --seed 2 --save t", other)
   })
 }
