@@ -1,5 +1,6 @@
 import cli
 import io
+import sockets
 import tasks
 import terminal
 import ./display { Window }
@@ -9,6 +10,9 @@ import ./table_file
 type Count = Int where it >= 1, "must be at least 1"
 
 const default_seed = 1
+
+// What a shell reports for a program that a closed pipe ended.
+const closed_pipe_code = 141
 
 // Watch a wobbly automaton teach itself to write copperplate.
 data Options {
@@ -73,14 +77,18 @@ fn run(options: Options) -> u8 {
     }
   }
 
-  // What was learned is saved even if it couldn't be shown.
+  // What was learned is saved even if the lesson is interrupted, or couldn't be shown.
   var exit_code: u8 = 0
   teach(edit practice, options) catch e {
-    exit_code = io.report(3, "copperplate: output was lost: {e}")
+    exit_code = match e.reason {
+      :canceled => 0  // The program is about to end by its signal.
+      :closed => closed_pipe_code
+      else => io.report(3, "copperplate: output was lost: {e}")
+    }
   }
 
   if options.save is some(file) {
-    io.save(file.path(), table_file.encode(practice.progress())) catch e {
+    as_cleanup(() => io.save(file.path(), table_file.encode(practice.progress()))) catch e {
       return io.report(1, "copperplate: can't save {e}")
     }
   }
@@ -90,5 +98,7 @@ fn run(options: Options) -> u8 {
 
 fn main() -> u8 {
   options = cli.read<Options>("copperplate") catch e { return cli.report(e) }
-  run(options)
+  (exit_code, received) = sockets.until_signal([:int, :term, :hup], 5s, () => run(options))
+  if received is some(signal) { Signals.exit_with_signal(signal) }
+  exit_code
 }

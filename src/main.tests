@@ -114,3 +114,23 @@ test "a save doesn't disturb another run that uses the same file" with scenarios
     check_concurrent("-n 1 --seed 2 --save t", other)
   })
 }
+
+test "Ctrl-C saves the lesson so far" with scenarios {
+  with_tool(() => {
+    process = start_command("--pause 1s --save stopped")
+    expect process.wait_for_exit(1.5s) is none
+    process.signal(:int)
+    expect process.wait_for_exit(1m) == 130 and process.stderr() == ""
+    _ = run_command("-n 2 --save whole")
+    expect saved("stopped") == saved("whole")
+  })
+}
+
+test "a reader that goes away ends the lesson quietly, and it's saved" with scenarios {
+  with_tool(() => {
+    process = start_command("--save t")
+    process.close_output()
+    expect process.wait_for_exit(1m) == 141 and process.stderr() == ""
+    expect run_command("-n 1 --load t").exit_code == 0
+  })
+}

@@ -10,3 +10,9 @@ timeout 20 "$PROGRAM" --attempts 300 --pause 0s --save whole.table > whole.txt
 "$PROGRAM" --attempts 180 --pause 0s --load parts.table --save parts.table >> parts.txt
 cmp whole.txt parts.txt
 cmp whole.table parts.table
+
+# A signal stops a lesson that never pauses, and what was learned is saved.
+code=0
+timeout --preserve-status 2 "$PROGRAM" -n 1000000 --pause 0s --save stopped.table > /dev/null || code=$?
+[ "$code" = 143 ]
+"$PROGRAM" -n 1 --load stopped.table > /dev/null
