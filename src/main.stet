@@ -30,7 +30,12 @@ Options is cli.Cli {
 type OtherSeed { saved: u64 }
 
 fn load(file: Path, seed: u64?) -> Lesson {
-  progress = table_file.decode(io.read(file))
+  // Some other file may be huge or endless, so it's refused before the rest is read.
+  var reader = io.reader(file)
+  _ = reader.fill(table_file.signature.size)
+  table_file.check_signature(reader.buffered())
+
+  progress = table_file.decode(reader.read_all())
   if seed is some(given) and given != progress.seed { fail OtherSeed { saved: progress.seed } }
   Lesson.resume(progress)
 }

@@ -7,7 +7,7 @@ import bytes { Bytes }
 import crc
 import ./firmware { Table }
 
-const signature = "copperplate table\n"
+pub const signature = "copperplate table\n"
 const checksum_size = 4
 
 // The history has each attempt's rms error, in micrometers.
@@ -27,6 +27,10 @@ pub fn decode(file: [u8]) -> Progress fails Damage {
   bytes.try_decode<Progress>(unseal(file)) else fail :bad_contents
 }
 
+pub fn check_signature(start: [u8]) fails Damage {
+  if not start.starts_with(signature) { fail :not_a_table }
+}
+
 fn seal(contents: [u8]) -> List<u8> {
   var file = copy signature.bytes
   file.extend(contents)
@@ -35,7 +39,7 @@ fn seal(contents: [u8]) -> List<u8> {
 }
 
 fn unseal(file: [u8]) -> [u8] fails Damage {
-  if not file.starts_with(signature) { fail :not_a_table }
+  check_signature(file)
   end = file.size - checksum_size
   if end < signature.size or file.load_le32(end) != crc.crc32(0, file[..end]) { fail :bad_checksum }
   file[signature.size..end]

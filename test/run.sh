@@ -16,3 +16,12 @@ code=0
 timeout --preserve-status 2 "$PROGRAM" -n 1000000 --pause 0s --save stopped.table > /dev/null || code=$?
 [ "$code" = 143 ]
 "$PROGRAM" -n 1 --load stopped.table > /dev/null
+
+# A file that isn't a table is refused from its first bytes, though this one never ends.
+mkfifo endless
+exec 3<> endless
+echo "This is no table, and there's more to come" >&3
+code=0
+timeout 20 "$PROGRAM" --load endless 2> err || code=$?
+[ "$code" = 1 ]
+grep -q "isn't a table file" err
