@@ -4,3 +4,8 @@ stet 55 sha384:26ddffcae810c9e652173bd82c143449b901fbec22662ef3d37be99e9c436ea6b
 limits src/main.stet
   may read $--load
   may edit $--save
+
+  // The firmware can move the arms and read their sensors, but can't look inside the simulation.
+  only src/firmware may use src/hardware.Arms.tick
+  only src/lesson may use src/automaton.stet
+  only src/automaton may use src/joint.stet

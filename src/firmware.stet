@@ -1,5 +1,9 @@
 // The automaton's firmware. It works in whole numbers, and its only view of the world is the Arms
 // port, so it imports nothing of the simulation.
+
+// Every number here is proved to fit the range of its type, whatever the sensors read.
+must only panic explicitly
+
 import arrays
 import ./hardware { Arms, Command, Commands, joint_count, motor_limit, sensor_limit, stroke_ticks }
 
@@ -38,6 +42,9 @@ pub fn Firmware.load(edit self, take table: Table) { @table = table }
 
 // Plays the table with no feedback, and records how far each joint strayed.
 pub fn Firmware.play(edit self) uses Arms {
+  claim Arms.tick.calls.size == stroke_ticks
+  claim before Arms.tick(commands) { commands == (old @table)[Arms.tick.calls.size] }
+
   for tick in 0..stroke_ticks {
     readings = Arms.tick(@table[tick])
     for joint in 0..joint_count { @errors[tick][joint] = @goal[tick][joint] - readings[joint] }
@@ -46,6 +53,9 @@ pub fn Firmware.play(edit self) uses Arms {
 
 // Corrects the table by the errors of the stroke just played, and uses those up as scratch space.
 pub fn Firmware.learn(edit self) uses nothing {
+  claim never allocates
+  claim never panics
+
   smooth<error_smoothing_ticks>(edit @errors)
   for tick in 0..stroke_ticks {
     ahead = @errors[min(tick + lead_ticks, stroke_ticks - 1)]
@@ -61,7 +71,11 @@ pub fn Firmware.learn(edit self) uses nothing {
 }
 
 // It's the stored command that saturates, so an error that a motor can't cure doesn't wind up.
-fn within_limits(wanted: i32) -> Command { wanted.clamp(-motor_limit, motor_limit) }
+fn within_limits(wanted: i32) -> Command {
+  claim if -motor_limit <= wanted <= motor_limit { result == wanted }
+
+  wanted.clamp(-motor_limit, motor_limit)
+}
 
 // A low-pass filter with a time constant of n ticks. It runs forward and then backward, so that
 // the two delays cancel.

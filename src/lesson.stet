@@ -61,6 +61,7 @@ fn to_micrometers(error: F64) -> u32 {
 
 fn stroke(edit firmware: Firmware, edit machine: Automaton) {
   claim never allocates
+  claim never frees
 
   with Arms = edit machine { firmware.play() }
 }
