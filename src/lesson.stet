@@ -29,6 +29,8 @@ pub fn Lesson.new(seed: u64, flaws: Flaws = Flaws {}) -> Lesson {
 }
 
 pub fn Lesson.resume(take progress: Progress) -> Lesson {
+  claim result.progress() == old progress
+
   var lesson = Lesson(progress.seed)
   lesson.history = take progress.history
   lesson.firmware.load(take progress.table)

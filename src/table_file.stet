@@ -3,6 +3,9 @@
 //   the signature  a line of text that says what the file is
 //   the progress   in Stet's binary format, whose reader checks every range and size
 //   4 bytes        the CRC-32 of all that comes before, little-endian
+
+must only panic explicitly
+
 import bytes { Bytes }
 import crc
 import ./firmware { Table }
@@ -43,4 +46,28 @@ fn unseal(file: [u8]) -> [u8] fails Damage {
   end = file.size - checksum_size
   if end < signature.size or file.load_le32(end) != crc.crc32(0, file[..end]) { fail :bad_checksum }
   file[signature.size..end]
+}
+
+// Nothing calls the functions below. They state the file's rules, to be proved for every input.
+
+pub fn reloads_exactly(progress: Progress) -> Bool {
+  claim succeeds and result
+
+  decode(encode(progress)) == progress
+}
+
+// Changing any one byte of a file that loads makes a file that doesn't.
+pub fn refuses_a_changed_byte(file: [u8], at: Size, byte: u8) -> Bool {
+  require at < file.size, byte != file[at]
+  claim result
+
+  _ = decode(file) catch _ { return true }
+  var changed = copy file
+  changed[at] = byte
+  proof if at < file.size - checksum_size {
+    crc.crc32_shows_change(0, file[..file.size - checksum_size], at, byte)
+  }
+
+  _ = decode(changed) catch _ { return true }
+  false
 }
