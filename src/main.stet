@@ -16,7 +16,7 @@ const closed_pipe_code = 141
 
 // Watch a wobbly automaton teach itself to write copperplate.
 data Options {
-  attempts: Count = 200,    // how many more attempts to make
+  attempts: Count = 300,    // how many more attempts to make
   seed: u64?,               // chooses the noise (1 by default, or the loaded lesson's)
   pause: Duration = 100ms,  // how long to show each attempt; 0s turns pauses off
   load: cli.File?,          // resume the lesson in this table file
