@@ -12,3 +12,13 @@
 4. A saved table reloads exactly, so a resumed lesson matches an uninterrupted one with that seed.
 5. A damaged table file is refused.
 6. Nothing is allocated during a stroke, and a few hundred attempts take seconds.
+
+## Other rules
+- A pipe or a file gets every attempt in turn, as plain text laid out for 80 by 24. A terminal shows
+  each in place of the last, and one that's smaller than 46 by 14 shows the top left corner.
+- The error counts only the moments when the copybook's pen is down, and leaves out the nib's depth.
+- An error that's off the chart's scale is drawn at its edge.
+- The table is saved once, when the lesson stops: at its end, at SIGINT, SIGTERM or SIGHUP, or when
+  the output fails. A closed pipe ends it quietly, with 141.
+- `--save` replaces whatever the file held. If two lessons save to one file, the later save wins.
+- A table file holds every earlier attempt's error too, so a resumed lesson's chart is whole.
