@@ -1,5 +1,4 @@
 // The simulated machine, for the length of one stroke. Only this side knows where the pen truly is.
-import arrays
 import random { Rng }
 import ./hardware { Arms, Commands, Reading, Readings }
 import ./hardware { counts_per_radian, joint_count, stroke_ticks }
@@ -35,12 +34,18 @@ pub type Automaton {
 
 // Returns a machine at rest, with each arm somewhere in its slack.
 pub fn Automaton.new(flaws: Flaws, take rng: Rng) -> Automaton {
-  joints = arrays.map(ringing_hertz, hertz => {
-    Joint(hertz, flaws.slack, flaws.slack * (2.0 * rng.float() - 1.0))
-  })
+  joints = [
+    resting_joint(ringing_hertz[0], flaws.slack, edit rng),
+    resting_joint(ringing_hertz[1], flaws.slack, edit rng),
+    resting_joint(ringing_hertz[2], flaws.slack, edit rng),
+  ]
 
   path = List.filled(stroke_ticks / ticks_per_sample, Pen {})
   Automaton { joints, noise: flaws.noise, rng, path }
+}
+
+fn resting_joint(hertz: F64, slack: F64, edit rng: Rng) -> Joint {
+  Joint(hertz, slack, slack * (2.0 * rng.float() - 1.0))
 }
 
 pub fn Automaton.into_path(take self) -> List<Pen> { take @path }
@@ -55,7 +60,8 @@ pub Automaton is Arms {
     }
 
     if @ticks % ticks_per_sample == 0 {
-      @path[@ticks / ticks_per_sample] = linkage.pen_at(arrays.map(@joints, joint => joint.angle))
+      angles = [@joints[0].angle, @joints[1].angle, @joints[2].angle]
+      @path[@ticks / ticks_per_sample] = linkage.pen_at(angles)
     }
 
     @ticks += 1

@@ -4,7 +4,6 @@
 // Every number here is proved to fit the range of its type, whatever the sensors read.
 must only panic explicitly
 
-import arrays
 import ./hardware { Arms, Command, Commands, joint_count, motor_limit, sensor_limit, stroke_ticks }
 
 // An angle for each joint at each tick of the stroke.
@@ -82,7 +81,8 @@ fn within_limits(wanted: i32) -> Command {
 fn smooth<n>(edit signal: [[Error; joint_count]]) {
   require not signal.is_empty()
 
-  var filters = arrays.map(signal[0], first => LowPass<n>(first))
+  first = signal[0]
+  var filters = [LowPass<n>(first[0]), LowPass<n>(first[1]), LowPass<n>(first[2])]
   for tick in 0..signal.size {
     for joint in 0..joint_count {
       signal[tick][joint] = filters[joint].next(signal[tick][joint])

@@ -1,10 +1,9 @@
 // Puts the firmware in the automaton, and marks each attempt against the copybook.
-import arrays
 import random
 import ./automaton { Automaton, Flaws, ticks_per_sample }
 import ./copybook
 import ./firmware { Firmware, Table }
-import ./hardware { Arms, Command, counts_per_radian, stroke_ticks }
+import ./hardware { Arms, Command, Commands, counts_per_radian, stroke_ticks }
 import ./linkage
 import ./pen { Pen }
 import ./table_file { Progress }
@@ -24,7 +23,7 @@ pub type Lesson {
 
 pub fn Lesson.new(seed: u64, flaws: Flaws = Flaws {}) -> Lesson {
   model = copybook.motion(stroke_ticks)
-  goal: Table = model.map(at => arrays.map(linkage.angles_for(at), to_command))
+  goal: Table = model.map(commands_for)
   Lesson { seed, flaws, model, firmware: Firmware(goal) }
 }
 
@@ -39,6 +38,11 @@ pub fn Lesson.resume(take progress: Progress) -> Lesson {
 
 pub fn Lesson.progress(self) -> Progress {
   Progress { seed: @seed, history: @history, table: @firmware.table }
+}
+
+fn commands_for(at: Pen) -> Commands {
+  angles = linkage.angles_for(at)
+  [to_command(angles[0]), to_command(angles[1]), to_command(angles[2])]
 }
 
 fn to_command(angle: F64) -> Command {
