@@ -1,3 +1,6 @@
+import math { tau }
+import ./hardware { joint_count, ticks_per_second }
+
 test "an attempt is marked only where the copybook's pen is down" {
   down = Pen { depth: 1.0 }
   model = [down, Pen {}, down].flat_map(at => List.filled(ticks_per_sample, at))
@@ -39,6 +42,39 @@ test "the floor is set by slack and noise, and not by the filters" {
 
   expect floor[0] < 0.025
   expect floor[1] > 2.0 * floor[0] and floor[2] > 2.0 * floor[0]
+}
+
+// Two seconds in the middle of a stroke, by when the arms have settled. They hold a whole number of
+// cycles of any multiple of half a hertz.
+fn size_of_tremor(table: Table, joint: Size) -> F64 {
+  F64(table[25_000..35_000].sum(commands => Int(commands[joint]).pow(2))).sqrt()
+}
+
+// Tells the arms to keep still, but with a tremor in their table, and returns the share of it that
+// each joint has left after one attempt.
+fn tremor_left(hertz: F64) -> List<F64> {
+  tremor: Table = List.filled_by(stroke_ticks, tick => {
+    [to_command(0.3 * (tau * hertz * F64(tick) / F64(ticks_per_second)).cos()); joint_count]
+  })
+
+  var firmware = Firmware(List.filled(stroke_ticks, [0; joint_count]))
+  var machine = Automaton(Flaws { slack: 0.0, noise: 0.0 }, random.new(1))
+  firmware.load(tremor)
+  stroke(edit firmware, edit machine)
+  firmware.learn()
+  List.filled_by(joint_count, at => size_of_tremor(firmware.table, at) / size_of_tremor(tremor, at))
+}
+
+// This is the condition for the learning to be stable. Without slack and noise an attempt is
+// linear, so a tremor that grows at all grows without end, though it may take thousands of attempts
+// to show. The pitches are closest where the arms can respond, and end at the highest there is.
+test "a tremor of any pitch fades at each attempt, in every joint" {
+  set_time_limit(120s)
+  high_pitches = [60.0, 80.0, 120.0, 200.0, 400.0, 1000.0, F64(ticks_per_second) / 2.0]
+  for hertz in List.filled_by(101, step => F64(step) / 2.0) + high_pitches {
+    // The most that's left today is 0.9997, by the nib at 20.5 Hz.
+    expect tremor_left(hertz).all(share => share < 0.9999)
+  }
 }
 
 test "a seed repeats its lesson, and another seed doesn't" {
