@@ -43,6 +43,12 @@ pub fn Firmware.load(edit self, take table: Table) { @table = table }
 pub fn Firmware.play(edit self) uses Arms {
   claim Arms.tick.calls.size == stroke_ticks
   claim before Arms.tick(commands) { commands == (old @table)[Arms.tick.calls.size] }
+  claim @goal == old @goal and @table == old @table
+  claim every tick in 0..stroke_ticks {
+    Arms.tick.calls[tick].result is some(readings) and every joint in 0..joint_count {
+      @errors[tick][joint] == @goal[tick][joint] - readings[joint]
+    }
+  }
 
   for tick in 0..stroke_ticks {
     readings = Arms.tick(@table[tick])

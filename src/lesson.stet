@@ -53,6 +53,10 @@ fn to_command(angle: F64) -> Command {
 // Writes the phrase once, and learns from it. Each attempt has its own stream of random numbers, so
 // only the table carries over from one to the next.
 pub fn Lesson.attempt(edit self) -> Attempt {
+  // The pen's true place, and the marks that this attempt or any other got, change nothing in the
+  // firmware. It plays once on the simulated arms and learns once, whatever they are.
+  claim identical(@firmware, left_alone(old @firmware, old @flaws, old @seed, old @history.size))
+
   var machine = Automaton(@flaws, random.stream(@seed, @history.size))
   stroke(edit @firmware, edit machine)
   @firmware.learn()
@@ -84,4 +88,14 @@ fn mark(take path: List<Pen>, model: [Pen]) -> Attempt {
   }
 
   Attempt { path, rms_error: (squares / F64(count)).sqrt(), worst_error }
+}
+
+// Only a claim calls this. It's what the firmware becomes in an attempt that nobody watches.
+fn left_alone(firmware: Firmware, flaws: Flaws, seed: u64, earlier_attempts: Size) -> Firmware {
+  claim never uses Automaton.into_path
+
+  var alone = copy firmware, machine = Automaton(flaws, random.stream(seed, earlier_attempts))
+  with Arms = edit machine { alone.play() }
+  alone.learn()
+  alone
 }
