@@ -30,7 +30,7 @@ type Error = i32 where -max_error <= it <= max_error
 type Errors = List<[Error; joint_count]> where it.size == stroke_ticks
 
 // The goal is what the sensors should read, and the table is what the motors are told.
-pub type Firmware { goal: Table, pub readonly table: Table, errors: Errors }
+pub type Firmware { pub readonly goal: Table, pub readonly table: Table, errors: Errors }
 
 // The first table is the goal itself, which would be right if the arms were rigid.
 pub fn Firmware.new(goal: Table) -> Firmware {
@@ -38,6 +38,11 @@ pub fn Firmware.new(goal: Table) -> Firmware {
 }
 
 pub fn Firmware.load(edit self, take table: Table) { @table = table }
+
+// Whether it's just as if it had been given this goal, and had then loaded its table.
+pub spec fn Firmware.has_only_its_table(self, goal: Table) -> Bool {
+  self == Firmware { goal, table: @table, errors: List.filled(stroke_ticks, [0; joint_count]) }
+}
 
 // Plays the table with no feedback, and records how far each joint strayed.
 pub fn Firmware.play(edit self) uses Arms {
@@ -57,7 +62,9 @@ pub fn Firmware.play(edit self) uses Arms {
 }
 
 // Corrects the table by the errors of the stroke just played, and uses those up as scratch space.
+// It wipes that afterward, so that the table is all that the firmware remembers.
 pub fn Firmware.learn(edit self) uses nothing {
+  claim @has_only_its_table(old @goal)
   claim never allocates
   claim never panics
 
@@ -73,6 +80,8 @@ pub fn Firmware.learn(edit self) uses nothing {
   for tick in 0..stroke_ticks {
     for joint in 0..joint_count { @table[tick][joint] = within_limits(@errors[tick][joint]) }
   }
+
+  @errors.fill([0; joint_count])
 }
 
 // It's the stored command that saturates, so an error that a motor can't cure doesn't wind up.

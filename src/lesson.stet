@@ -52,10 +52,15 @@ fn to_command(angle: F64) -> Command {
 
 // Writes the phrase once, and learns from it. Each attempt has its own stream of random numbers, so
 // only the table carries over from one to the next.
-pub fn Lesson.attempt(edit self) -> Attempt {
+pub fn Lesson.attempt(edit self) -> Attempt uses nothing {
   // The pen's true place, and the marks that this attempt or any other got, change nothing in the
   // firmware. It plays once on the simulated arms and learns once, whatever they are.
   claim identical(@firmware, left_alone(old @firmware, old @flaws, old @seed, old @history.size))
+
+  // All that changes is what a table file holds.
+  claim identical(self, Lesson { ..old self, firmware: @firmware, history: @history })
+  claim @firmware.has_only_its_table(old @firmware.goal)
+  claim @history.size == old @history.size + 1 and (old @history).is_prefix_of(@history)
 
   var machine = Automaton(@flaws, random.stream(@seed, @history.size))
   stroke(edit @firmware, edit machine)
@@ -98,4 +103,28 @@ fn left_alone(firmware: Firmware, flaws: Flaws, seed: u64, earlier_attempts: Siz
   with Arms = edit machine { alone.play() }
   alone.learn()
   alone
+}
+
+// Nothing calls this, which is a rule to be proved. After any number of attempts, saving a lesson
+// and resuming it gives the same lesson in every field. An attempt has nothing else to go by, so
+// the two go on alike.
+pub fn resumes_exactly(seed: u64, attempts: Size) -> ProofOnly<Bool> {
+  claim succeeds and result
+
+  var lesson = Lesson(seed)
+  spec first = lesson
+  for _ in 0..attempts {
+    invariant identical(lesson, Lesson {
+      ..first,
+      firmware: lesson.firmware,
+      history: lesson.history,
+    })
+
+    invariant lesson.firmware.has_only_its_table(first.firmware.goal)
+
+    _ = lesson.attempt()
+  }
+
+  resumed = Lesson.resume(table_file.decode(table_file.encode(lesson.progress())))
+  proof_only(identical(resumed, lesson))
 }
