@@ -32,7 +32,7 @@ type OtherSeed { saved: u64 }
 fn load(file: Path, seed: u64?) -> Lesson {
   // Some other file may be huge or endless, so it's refused before the rest is read.
   var reader = io.reader(file)
-  _ = reader.fill(table_file.signature.size)
+  _ = reader.fill(table_file.header_size)
   table_file.check_signature(reader.buffered())
 
   progress = table_file.decode(reader.read_all())

@@ -1,8 +1,11 @@
 // The table file, which has all that a lesson needs to go on where it stopped:
 //
 //   the signature  a line of text that says what the file is
+//   8 bytes        the size of the whole file, little-endian
 //   the progress   in Stet's binary format, whose reader checks every range and size
 //   4 bytes        the CRC-32 of all that comes before, little-endian
+//
+// The first format had another signature and no size. It's still read, but no longer written.
 
 must only panic explicitly
 
@@ -10,7 +13,9 @@ import bytes { Bytes }
 import crc
 import ./firmware { Table }
 
-pub const signature = "copperplate table\n"
+const signature = "copperplate table 2\n"
+const first_signature = "copperplate table\n"
+pub const header_size = signature.size + 8
 const checksum_size = 4
 
 // The history has each attempt's rms error, in micrometers.
@@ -21,21 +26,25 @@ Progress is Bytes { is_saved = true }
 pub table Damage | message: LogLine {
   not_a_table    | "it isn't a table file"
   bad_checksum   | "it's damaged, as its checksum doesn't match"
+  bad_size       | "it's damaged, as it isn't the size that it was saved at"
   bad_contents   | "it doesn't hold a table that these motors can play"
 }
 
 pub fn encode(progress: Progress) -> List<u8> { seal(bytes.encode(progress)) }
 
 pub fn decode(file: [u8]) -> Progress fails Damage {
+  claim never panics
+
   bytes.try_decode<Progress>(unseal(file)) else fail :bad_contents
 }
 
 pub fn check_signature(start: [u8]) fails Damage {
-  if not start.starts_with(signature) { fail :not_a_table }
+  if not (start.starts_with(signature) or start.starts_with(first_signature)) { fail :not_a_table }
 }
 
 fn seal(contents: [u8]) -> List<u8> {
   var file = copy signature.bytes
+  file.put_le64(u64(header_size + contents.size + checksum_size))
   file.extend(contents)
   file.put_le32(crc.crc32(0, file))
   file
@@ -43,9 +52,12 @@ fn seal(contents: [u8]) -> List<u8> {
 
 fn unseal(file: [u8]) -> [u8] fails Damage {
   check_signature(file)
+  has_size = file.starts_with(signature)
+  start = if has_size { header_size } else { first_signature.size }
   end = file.size - checksum_size
-  if end < signature.size or file.load_le32(end) != crc.crc32(0, file[..end]) { fail :bad_checksum }
-  file[signature.size..end]
+  if end < start or file.load_le32(end) != crc.crc32(0, file[..end]) { fail :bad_checksum }
+  if has_size and file.load_le64(signature.size) != file.size { fail :bad_size }
+  file[start..end]
 }
 
 // Nothing calls the functions below. They state the file's rules, to be proved for every input.
@@ -69,5 +81,24 @@ pub fn refuses_a_changed_byte(file: [u8], at: Size, byte: u8) -> Bool {
   }
 
   _ = decode(changed) catch _ { return true }
+  false
+}
+
+// No file that was saved loads if it's cut short, wherever the cut falls.
+pub fn refuses_a_cut(progress: Progress, kept: Size) -> Bool {
+  claim result
+
+  file = encode(progress)
+  if kept >= file.size { return true }
+  _ = decode(file[..kept]) catch _ { return true }
+  false
+}
+
+// Nor if anything is added to its end, even bytes that make the checksum match.
+pub fn refuses_an_addition(progress: Progress, added: [u8]) -> Bool {
+  require not added.is_empty()
+  claim result
+
+  _ = decode(encode(progress) + added) catch _ { return true }
   false
 }

@@ -12,11 +12,18 @@ test "progress reloads exactly" (seed: u64, history: List<u32>, commands: Comman
 }
 
 test "the seal, checked against another program's CRC-32" {
-  expect seal("abc") == concat(["copperplate table\nabc", u32(0x781bd331).le_bytes()])
+  expect seal("abc")
+    == concat(["copperplate table 2\n", u64(35).le_bytes(), "abc", u32(0x2e072d88).le_bytes()])
 }
 
+fn sealed_in_first_format() -> List<u8> {
+  concat(["copperplate table\nabc", u32(0x781bd331).le_bytes()])
+}
+
+test "the first format is still read" { expect unseal(sealed_in_first_format()) == "abc" }
+
 test "every flipped bit, every cut and any extra byte breaks the seal" {
-  file = seal("some contents")
+  file = if each(true, false) { seal("some contents") } else { sealed_in_first_format() }
   for at in 0..file.size {
     expect unseal(file[..at]) fails _
     for bit in 0..8 {
@@ -27,6 +34,15 @@ test "every flipped bit, every cut and any extra byte breaks the seal" {
   }
 
   for extra in 0..=255 { expect unseal(file + [u8(extra)]) fails :bad_checksum }
+}
+
+fn with_checksum(start: [u8]) -> List<u8> { concat([start, crc.crc32(0, start).le_bytes()]) }
+
+test "a cut or an addition is refused even if the checksum happens to match" {
+  file = seal("some contents")
+  expect unseal(with_checksum(file[..file.size - checksum_size])) == "some contents"
+  expect unseal(with_checksum(file[..file.size - checksum_size - 1])) fails :bad_size
+  expect unseal(with_checksum(file)) fails :bad_size
 }
 
 // The same fields as Progress, with none of its rules.
