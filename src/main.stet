@@ -1,11 +1,12 @@
 import cli
 import io
 import sockets
+import system
 import tasks
 import terminal
 import ./display { Window }
 import ./lesson { Lesson }
-import ./table_file
+import ./table_file { Damage, Progress }
 
 type Count = Int where it >= 1, "must be at least 1"
 
@@ -29,18 +30,45 @@ Options is cli.Cli {
 
 type OtherSeed { saved: u64 }
 
-fn load(file: Path, seed: u64?) -> Lesson {
-  // Some other file may be huge or endless, so it's refused before the rest is read.
-  var reader = io.reader(file)
-  _ = reader.fill(table_file.header_size)
-  table_file.check_signature(reader.buffered())
+// Some other file may be huge or endless, and so may a damaged table, so this reads in pieces that
+// double, and stops once it has seen enough to refuse the file.
+fn read_table(file: Path) -> Progress fails io.Error | Damage {
+  // It judges all of the file, just as `decode` would, so long as that doesn't change meanwhile.
+  claim never uses files except [files.read]
+  claim every contents: List<u8> {
+    if succeeds and io.holds(file.display(), contents) { table_file.decode(contents) == result }
+  }
 
-  progress = table_file.decode(reader.read_all())
+  claim every contents: List<u8> {
+    if fails Damage and io.holds(file.display(), contents) { table_file.decode(contents) fails _ }
+  }
+
+  var reader = io.reader(file), wanted: Size = table_file.header_size
+  while reader.fill(wanted) >= wanted and not table_file.is_hopeless(reader.buffered()) {
+    invariant reader.name == file.display() and reader.end == system.no_limit
+    invariant reader.position() == 0 and wanted >= table_file.header_size
+
+    wanted = 2 * reader.buffered().size
+  }
+
+  table_file.decode(reader.buffered())
+}
+
+fn load(file: Path, seed: u64?) -> Lesson {
+  progress = read_table(file)
   if seed is some(given) and given != progress.seed { fail OtherSeed { saved: progress.seed } }
   Lesson.resume(progress)
 }
 
 fn start(options: Options) -> Lesson {
+  // A lesson that's loaded is the one in the file, so a file that can't be decoded starts none.
+  claim never uses files except [files.read]
+  claim every contents: List<u8> {
+    if succeeds and options.load is some(file) and io.holds(file.path().display(), contents) {
+      identical(result, Lesson.resume(table_file.decode(contents)))
+    }
+  }
+
   file = options.load else return Lesson(options.seed else default_seed)
   load(file.path(), options.seed)
 }
@@ -77,7 +105,7 @@ fn run(options: Options) -> u8 {
   var practice = start(options) catch e {
     return match e {
       io.Error(error) => io.report(1, "copperplate: can't load {error}")
-      table_file.Damage(damage) => io.report(1, "copperplate: refused the table: {damage.message}")
+      Damage(damage) => io.report(1, "copperplate: refused the table: {damage.message}")
       OtherSeed(other) => io.report(2, "copperplate: that lesson's seed is {other.saved}")
     }
   }

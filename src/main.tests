@@ -80,10 +80,31 @@ test "a damaged table is refused, and left as it is" with scenarios {
     _ = run_command("-n 1 --save t")
     var file = saved("t")
     expect_refused(file[..file.size - 1], "it's damaged, as its checksum doesn't match")
+    expect_refused(file[..24], "it's damaged, as its checksum doesn't match")
+    expect_refused(file + [0], "it's damaged, as its checksum doesn't match")
+    expect_refused(file + file + file, "it's damaged, as its checksum doesn't match")
     file[file.size / 2] ^= 1
     expect_refused(file, "it's damaged, as its checksum doesn't match")
     expect_refused("", "it isn't a table file")
     expect_refused("Dear Sir,\n", "it isn't a table file")
+  })
+}
+
+test "a table is refused if any byte of its signature or its size is wrong" with scenarios {
+  with_tool(() => {
+    _ = run_command("-n 1 --save t")
+    for at in 0..table_file.header_size {
+      var file = saved("t")
+      file[at] ^= 0x80
+      expect_refused(
+        file,
+        if at < 20 {
+          "it isn't a table file"
+        } else {
+          "it's damaged, as its checksum doesn't match"
+        },
+      )
+    }
   })
 }
 

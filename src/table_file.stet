@@ -38,8 +38,12 @@ pub fn decode(file: [u8]) -> Progress fails Damage {
   bytes.try_decode<Progress>(unseal(file)) else fail :bad_contents
 }
 
-pub fn check_signature(start: [u8]) fails Damage {
-  if not (start.starts_with(signature) or start.starts_with(first_signature)) { fail :not_a_table }
+// Whether a file that starts like this is bound to be refused, so that the rest needn't be read.
+pub fn is_hopeless(start: [u8]) -> Bool {
+  require start.size >= header_size
+
+  if start.starts_with(signature) { return start.size > start.load_le64(signature.size) }
+  not start.starts_with(first_signature)
 }
 
 fn seal(contents: [u8]) -> List<u8> {
@@ -51,8 +55,8 @@ fn seal(contents: [u8]) -> List<u8> {
 }
 
 fn unseal(file: [u8]) -> [u8] fails Damage {
-  check_signature(file)
   has_size = file.starts_with(signature)
+  if not has_size and not file.starts_with(first_signature) { fail :not_a_table }
   start = if has_size { header_size } else { first_signature.size }
   end = file.size - checksum_size
   if end < start or file.load_le32(end) != crc.crc32(0, file[..end]) { fail :bad_checksum }

@@ -25,3 +25,9 @@ code=0
 timeout 20 "$PROGRAM" --load endless 2> err || code=$?
 [ "$code" = 1 ]
 grep -q "isn't a table file" err
+
+# So is a good table that's followed by more, however much more there is.
+code=0
+{ cat whole.table; yes; } | timeout 20 "$PROGRAM" --load /dev/stdin 2> err || code=$?
+[ "$code" = 1 ]
+grep -q "it's damaged" err
