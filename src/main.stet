@@ -4,6 +4,7 @@ import sockets
 import system
 import tasks
 import terminal
+import ./automaton
 import ./display { Window }
 import ./lesson { Lesson }
 import ./table_file { Damage, Progress }
@@ -14,6 +15,11 @@ const default_seed = 1
 
 // What a shell reports for a program that a closed pipe ended.
 const closed_pipe_code = 141
+
+// There's no way round the rules on `run`, and only an attempt can run the simulation.
+claim never uses files except [run]
+claim never uses Lesson.attempt except [run]
+claim never uses automaton.Automaton.new except [Lesson.attempt]
 
 // Watch a wobbly automaton teach itself to write copperplate.
 data Options {
@@ -73,6 +79,17 @@ fn start(options: Options) -> Lesson {
   load(file.path(), options.seed)
 }
 
+fn save(file: Path, practice: Lesson) {
+  claim before io.save(to, contents, _) {
+    to == file and contents == table_file.encode(practice.progress())
+  }
+
+  claim if succeeds { io.save returned _ }
+  claim never uses files except [io.save]
+
+  io.save(file, table_file.encode(practice.progress()))
+}
+
 // Returns none unless the output is a terminal that can redraw.
 fn terminal_window() -> Window? {
   if terminal.palette(:output) is :plain { return none }
@@ -101,7 +118,26 @@ fn teach(edit practice: Lesson, options: Options) {
   }
 }
 
+// The lesson as the last attempt left it, or before any attempt, as it started.
+spec fn is_untouched(practice: Lesson) -> Bool {
+  if Lesson.attempt called {
+    last Lesson.attempt(left) returned _ and identical(practice, left)
+  } else {
+    last start returned first and identical(practice, first)
+  }
+}
+
 fn run(options: Options) -> u8 {
+  // Only attempts change the lesson, so it can't be steered by its marks, as by undoing a bad one.
+  claim start.calls.size == 1
+  claim before start(given) { given == options }
+  claim before Lesson.attempt(practice) { is_untouched(practice) }
+
+  // What's saved is that lesson. If none could start, as with a damaged table, nothing is saved.
+  claim before save(_, practice) { is_untouched(practice) }
+  claim if options.save is not none and result == 0 { save returned _ }
+  claim never uses files except [start, save]
+
   var practice = start(options) catch e {
     return match e {
       io.Error(error) => io.report(1, "copperplate: can't load {error}")
@@ -121,7 +157,7 @@ fn run(options: Options) -> u8 {
   }
 
   if options.save is some(file) {
-    as_cleanup(() => io.save(file.path(), table_file.encode(practice.progress()))) catch e {
+    as_cleanup(() => save(file.path(), practice)) catch e {
       return io.report(1, "copperplate: can't save {e}")
     }
   }
