@@ -1,4 +1,5 @@
 // Puts the firmware in the automaton, and marks each attempt against the copybook.
+import crc
 import random
 import ./automaton { Automaton, Flaws, ticks_per_sample }
 import ./copybook
@@ -27,9 +28,29 @@ pub fn Lesson.new(seed: u64, flaws: Flaws = Flaws {}) -> Lesson {
   Lesson { seed, flaws, model, firmware: Firmware(goal) }
 }
 
-pub fn Lesson.resume(take progress: Progress) -> Lesson {
-  claim result.progress() == old progress
+// A table suits only the automaton that learned it, so its file says which that was. This is a
+// checksum of a short lesson, worked out as the program is built, so it changes by itself with the
+// physics, the noise, the lettering, the tuning or the marking.
+const fingerprint: u32 = checksum_after(2)
 
+fn checksum_after(attempts: Size) -> u32 {
+  var lesson = Lesson(1), learned = List<u8>()
+  for _ in 0..attempts { _ = lesson.attempt() }
+  for error in lesson.history { learned.put_le32(error) }
+  for commands in lesson.firmware.table {
+    for command in commands { learned.put_le32(u32.wrap(command)) }
+  }
+
+  crc.crc32(0, learned)
+}
+
+pub data OtherAutomaton {}
+
+pub fn Lesson.resume(take progress: Progress) -> Lesson fails OtherAutomaton {
+  claim fails == (old progress.fingerprint != fingerprint)
+  claim if succeeds { result.progress() == old progress }
+
+  if progress.fingerprint != fingerprint { fail OtherAutomaton {} }
   var lesson = Lesson(progress.seed)
   lesson.history = take progress.history
   lesson.firmware.load(take progress.table)
@@ -37,7 +58,7 @@ pub fn Lesson.resume(take progress: Progress) -> Lesson {
 }
 
 pub fn Lesson.progress(self) -> Progress {
-  Progress { seed: @seed, history: @history, table: @firmware.table }
+  Progress { seed: @seed, history: @history, table: @firmware.table, fingerprint }
 }
 
 fn commands_for(at: Pen) -> Commands {
@@ -125,6 +146,9 @@ pub fn resumes_exactly(seed: u64, attempts: Size) -> ProofOnly<Bool> {
     _ = lesson.attempt()
   }
 
-  resumed = Lesson.resume(table_file.decode(table_file.encode(lesson.progress())))
+  saved = lesson.progress()
+  reloaded = table_file.decode(table_file.encode(saved))
+  prove reloaded == saved  // Stating this first keeps the proof quick.
+  resumed = Lesson.resume(reloaded)
   proof_only(identical(resumed, lesson))
 }

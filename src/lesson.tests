@@ -81,3 +81,12 @@ test "a seed repeats its lesson, and another seed doesn't" {
   expect errors_of(5, Flaws {}, 3) == errors_of(5, Flaws {}, 3)
   expect errors_of(5, Flaws {}, 3) != errors_of(6, Flaws {}, 3)
 }
+
+// If this fails, the tables that people have saved no longer resume as they would have. Where
+// that's meant, see that the fingerprint has changed, so that they're refused, before you copy in
+// the new numbers. A change may not show in its short lesson, and then that lesson needs another
+// seed.
+test "lessons go as they did when this fingerprint was new" {
+  set_time_limit(120s)
+  expect (fingerprint, checksum_after(300)) == (1_968_152_493, 960_295_395)
+}

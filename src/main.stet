@@ -6,7 +6,7 @@ import tasks
 import terminal
 import ./automaton
 import ./display { Window }
-import ./lesson { Lesson }
+import ./lesson { Lesson, OtherAutomaton }
 import ./table_file { Damage, Progress }
 
 type Count = Int where it >= 1, "must be at least 1"
@@ -142,6 +142,10 @@ fn run(options: Options) -> u8 {
     return match e {
       io.Error(error) => io.report(1, "copperplate: can't load {error}")
       Damage(damage) => io.report(1, "copperplate: refused the table: {damage.message}")
+      OtherAutomaton(_) => io.report(
+        1,
+        "copperplate: refused the table: it's from a version whose automaton is different",
+      )
       OtherSeed(other) => io.report(2, "copperplate: that lesson's seed is {other.saved}")
     }
   }

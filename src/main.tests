@@ -1,7 +1,10 @@
 // These tests run the real main on a simulated machine.
+import bytes { Bytes }
+import crc
 import extra/tui
 import server/scenarios { CommandResult, HostProcess, run_command, start_command }
 import server/scenarios { check_all_or_nothing, check_concurrent, read_file_bytes, write_file }
+import ./firmware { Table }
 
 fn with_tool(scene: fn()) { scenarios.run(main, autostart: false, scene) }
 
@@ -73,6 +76,40 @@ fn expect_refused(file: [u8], reason: Str) {
   expect run_command("--load bad --save bad")
     == CommandResult { exit_code: 1, stderr: "copperplate: refused the table: {reason}\n" }
   expect saved("bad") == file
+}
+
+test "a table that another automaton learned is refused, and left as it is" with scenarios {
+  with_tool(() => {
+    _ = run_command("-n 1 --save t")
+    var progress = table_file.decode(saved("t"))
+    progress.fingerprint ^= 1
+    expect_refused(table_file.encode(progress), "it's from a version whose automaton is different")
+  })
+}
+
+// What the first version saved, which had no fingerprint and no size.
+data FirstProgress is Bytes { seed: u64, history: List<u32>, table: Table }
+
+fn in_first_format(progress: Progress) -> List<u8> {
+  first = FirstProgress { seed: progress.seed, history: progress.history, table: progress.table }
+  var file = concat(["copperplate table\n", bytes.encode(first)])
+  file.put_le32(crc.crc32(0, file))
+  file
+}
+
+test "a table that the first version saved still resumes exactly" with scenarios {
+  with_tool(() => {
+    first = run_command("-n 2 --seed 9 --save t")
+    file = in_first_format(table_file.decode(saved("t")))
+
+    // The size and the checksum of the file that the first version really wrote for this lesson.
+    expect file.size == 690_811 and file.le32(file.size - 4) == 0x3f33_da8a
+
+    write_file("old", file)
+    rest = run_command("-n 2 --load old --save old")
+    expect first.stdout + rest.stdout == run_command("-n 4 --seed 9 --save whole").stdout
+    expect saved("old") == saved("whole")
+  })
 }
 
 test "a damaged table is refused, and left as it is" with scenarios {

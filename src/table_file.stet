@@ -19,7 +19,14 @@ pub const header_size = signature.size + 8
 const checksum_size = 4
 
 // The history has each attempt's rms error, in micrometers.
-pub data Progress { seed: u64, history: List<u32>, table: Table }
+pub data Progress {
+  seed: u64,
+  history: List<u32>,
+  table: Table,
+
+  // Says which automaton learned the table. A file that has none is from the first one.
+  fingerprint: u32 = 1_968_152_493,
+}
 
 Progress is Bytes { is_saved = true }
 
