@@ -5,6 +5,7 @@ import extra/tui
 import server/scenarios { CommandResult, HostProcess, run_command, start_command }
 import server/scenarios { check_all_or_nothing, check_concurrent, read_file_bytes, write_file }
 import ./firmware { Table }
+import ./hardware { Command, motor_limit, stroke_ticks }
 
 fn with_tool(scene: fn()) { scenarios.run(main, autostart: false, scene) }
 
@@ -84,6 +85,24 @@ test "a table that another automaton learned is refused, and left as it is" with
     var progress = table_file.decode(saved("t"))
     progress.fingerprint ^= 1
     expect_refused(table_file.encode(progress), "it's from a version whose automaton is different")
+  })
+}
+
+test "the wildest table that loads can be played, shown and saved" with scenarios {
+  history: List<u32> = each([], [0, u32.max_value()])
+  with_tool(() => {
+    _ = run_command("-n 1 --save t")
+
+    // It throws the arms from stop to stop, at about the pace that they ring.
+    table: Table = List.filled_by(stroke_ticks, tick => {
+      command: Command = if tick / 550 % 2 == 0 { motor_limit } else { -motor_limit }
+      [command, command, command]
+    })
+
+    write_file("t", table_file.encode(Progress { ..table_file.decode(saved("t")), history, table }))
+    result = run_command("-n 2 --load t --save t")
+    expect result.exit_code == 0 and result.stderr == ""
+    expect table_file.decode(saved("t")).history.size == history.size + 2
   })
 }
 
