@@ -3,6 +3,8 @@
 ## Open questions
 - The spec doesn't say what happens when a saved lesson is resumed with another seed. The table file
   holds its seed, and a different `--seed` is refused, since the result would match neither lesson.
+- Nor does it say what happens to a table from a version with other physics, lettering or tuning.
+  That's refused too, with exit code 1, and there's no option to load it anyway.
 
 ## Rules that always hold
 1. The motors are never commanded past their limits, whatever the sensors say.
@@ -22,3 +24,7 @@
   the output fails. A closed pipe ends it quietly, with 141.
 - `--save` replaces whatever the file held. If two lessons save to one file, the later save wins.
 - A table file holds every earlier attempt's error too, so a resumed lesson's chart is whole.
+- A table file in the first format, with no size or fingerprint, counts as the first automaton's,
+  which is still today's. It's saved again in the new format, which the first version can't read.
+- Loading stops soon after the size that a file gives, so a table that's followed by endless bytes
+  is refused. A file in the first format is read to its end.

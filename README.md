@@ -39,6 +39,10 @@ It needs a terminal whose font has braille, and draws larger in a larger window.
 Ctrl-C stops the lesson, and `--save` still saves it. The exit code is 1 for a table that's refused
 or can't be read or saved, 2 for a wrong option, and 3 if output was lost.
 
+A table suits only the automaton that learned it. So its file has a fingerprint, which is a checksum
+of a two-attempt lesson that's run as the program is built. If you change the physics, the lettering
+or the tuning, the fingerprint changes by itself, and older tables are refused.
+
 ## How it works
 Two arms meet at the pen, and a third joint presses the nib to swell the downstrokes. Each joint is
 a lagging motor, a gear with slack, and a spring that rings at 4 to 5 Hz (src/joint.stet). A stroke,
@@ -60,23 +64,45 @@ sees. This is where its rms settles, over a few thousand attempts:
 | neither | 0.01 mm |
 
 ## What's proved
-- Whatever the sensors read, the firmware's commands stay within the motors' limits, and its
-  arithmetic never overflows. A stroke sends exactly the table's commands, in order.
-- Nothing is allocated during a stroke, by the firmware or the simulation, or during a correction.
-- The bytes that are saved decode to the same table, seed and history, and a resumed lesson starts
-  with those. That it then goes on exactly as an uninterrupted one would is only tested.
-- If any one byte of a good table file is changed, the file is refused. No bytes can crash the code
-  that decodes it.
+**The motors.** Whatever the sensors read, the firmware's commands stay within the motors' limits,
+and its arithmetic never overflows. A stroke sends exactly the table's commands, in order.
 
-The compiler also checks that the firmware uses no port but the arms, and doesn't call the
-simulation of the machine or its joints.
+**The firmware sees only its sensors.** A stroke records the goal less each reading, and changes
+nothing else. An attempt leaves the firmware just as one stroke and one correction would if nobody
+marked them, and between attempts nothing changes the lesson. So neither the pen's true path nor its
+marks can steer the learning. That the readings are what a noisy sensor would give is only tested.
+
+**A resumed lesson matches an uninterrupted one.** After any number of attempts, a lesson that's
+encoded, decoded and resumed is the same in every field, and an attempt depends on nothing else.
+The bytes that `--save` writes are those of the lesson as its last attempt left it, and `--load`
+starts the lesson that its file holds. A table with another fingerprint is refused. The proof is
+about one build, and stops at the lesson: what's drawn, and resuming in a later build, are only
+tested.
+
+**A damaged table file is refused.**
+- That's proved if any one byte of a good file is changed, and if a file that this version saved is
+  cut short anywhere, or has anything added to its end.
+- Loading gives the verdict that the whole file deserves, even where it stops reading early, so long
+  as the file doesn't change meanwhile. After a refusal, no attempt is made and nothing is saved.
+- No bytes can crash the code that decodes a file.
+
+The compiler also checks that nothing is allocated during a stroke, by the firmware or the
+simulation, or during a correction, and that the firmware uses no port but the arms, and doesn't
+call the simulation of the machine or its joints.
 
 ## What's only tested
-- The error falls, and settles at a floor that slack and noise set. slow/long_lesson.sh follows it
-  for 20,000 attempts.
-- The physics, the filters, the display, the options and the speed.
-- A file that's cut short or extended is refused. Damage to several bytes is left to a CRC-32, which
-  misses about one case in four billion, and even then a command past the limits is refused.
+- The error falls, and settles at a floor that slack and noise set. That it stays there is tested in
+  two ways. Without slack or noise, a tremor in the table has to fade in one attempt, in each joint
+  and at each of 108 pitches up to 2,500 Hz. With them, test/floor.sh follows a lesson for 6,000
+  attempts, and slow/long_lesson.sh for 20,000.
+- A table from an earlier build resumes exactly. The fingerprint would miss a change that doesn't
+  show in two attempts, so a test also holds a 300-attempt lesson to the first version's result.
+- The physics, the filters, the marking, the display, the options and the speed.
+- A file in the first format, which has no size, is refused if it's cut short or extended.
+- Damage to several bytes is left to a CRC-32, which misses about one case in four billion, and even
+  then a command past the limits is refused.
 - A crash or a failing disk during a save leaves the old table or the new one.
 
-That the simulated pen's place is finite, and the sensors within their range, is checked at run time.
+## What's checked at run time
+That the phrase itself is within the motors' limits, that the simulated pen's place is finite, and
+that the sensors are within their range.
