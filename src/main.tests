@@ -131,6 +131,15 @@ test "a table that the first version saved still resumes exactly" with scenarios
   })
 }
 
+test "a first-version table with a long tail is refused without reading it all" with scenarios {
+  with_tool(() => {
+    _ = run_command("-n 2 --save t")
+    file = in_first_format(table_file.decode(saved("t"))) + List.filled(4 << 20, u8(0))
+    expect table_file.is_hopeless(file[..1 << 20])
+    expect_refused(file, "it's damaged, as its checksum doesn't match")
+  })
+}
+
 test "a damaged table is refused, and left as it is" with scenarios {
   with_tool(() => {
     _ = run_command("-n 1 --save t")

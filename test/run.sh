@@ -31,3 +31,11 @@ code=0
 { cat whole.table; yes; } | timeout 20 "$PROGRAM" --load /dev/stdin 2> err || code=$?
 [ "$code" = 1 ]
 grep -q "it's damaged" err
+
+# And one that starts as the first format did, which has no size. Its writer mustn't get to finish.
+code=0
+{ echo "copperplate table"; head -c 100000000 /dev/zero && touch all_read; } \
+  | timeout 20 "$PROGRAM" --load /dev/stdin 2> err || code=$?
+[ "$code" = 1 ]
+grep -q "it's damaged" err
+[ ! -e all_read ]
