@@ -45,6 +45,37 @@ test "a cut or an addition is refused even if the checksum happens to match" {
   expect unseal(with_checksum(file)) fails :bad_size
 }
 
+// What the first version saved, which had no fingerprint and no size.
+data FirstProgress is Bytes { seed: u64, history: List<u32>, table: Table }
+
+fn in_each_format(progress: Progress) -> List<List<u8>> {
+  first = FirstProgress { seed: progress.seed, history: progress.history, table: progress.table }
+  [encode(progress), with_checksum(concat(["copperplate table\n", bytes.encode(first)]))]
+}
+
+fn expect_read_just_far_enough(progress: Progress, tail: u8) {
+  for file in in_each_format(progress) {
+    expect decode(file) == progress
+    expect not is_hopeless(file) and not is_hopeless(file[..header_size])
+    expect is_hopeless(file + List.filled(1 << 20, tail))
+  }
+}
+
+test "reading goes to a table's end, and under a megabyte further" (
+  seed: u64,
+  history: List<u32>,
+  commands: Commands,
+  tail: u8,
+) {
+  expect_read_just_far_enough(progress_with(seed, history, commands), tail)
+}
+
+test "that holds for the widest numbers, and for a lesson of any length" {
+  history = List.filled(each(0, 1, 23, 24, 256, 65_536, 2_000_000), u32.max_value())
+  table: Table = List.filled(stroke_ticks, [-motor_limit; 3])
+  expect_read_just_far_enough(Progress { seed: u64.max_value(), history, table }, 0xff)
+}
+
 // The same fields as Progress, with none of its rules.
 data Forgery is Bytes { seed: u64 = 1, history: List<u32> = [], table: List<[i32; 3]> }
 
