@@ -27,4 +27,4 @@
 - A table file in the first format, with no size or fingerprint, counts as the first automaton's,
   which is still today's. It's saved again in the new format, which the first version can't read.
 - Loading stops soon after the size that a file gives, so a table that's followed by endless bytes
-  is refused. A file in the first format is read to its end.
+  is refused. In the first format, the size is worked out from the number of attempts that it gives.

@@ -12,11 +12,16 @@ must only panic explicitly
 import bytes { Bytes }
 import crc
 import ./firmware { Table }
+import ./hardware { stroke_ticks }
 
 const signature = "copperplate table 2\n"
 const first_signature = "copperplate table\n"
 pub const header_size = signature.size + 8
 const checksum_size = 4
+
+// The most that a file in the first format takes, apart from its history. A tick is 14 bytes at
+// most.
+const first_room = 14 * stroke_ticks + 100
 
 // The history has each attempt's rms error, in micrometers.
 pub data Progress {
@@ -50,7 +55,17 @@ pub fn is_hopeless(start: [u8]) -> Bool {
   require start.size >= header_size
 
   if start.starts_with(signature) { return start.size > start.load_le64(signature.size) }
-  not start.starts_with(first_signature)
+  not start.starts_with(first_signature) or overruns_first_format(start)
+}
+
+// The first format gives no size, but its history comes first, and says how many attempts it has.
+// That count follows the record's 7-byte header and a byte that gives the numbers' width, which is
+// there because the first error is over 255. See `stet doc BYTES.binary`.
+fn overruns_first_format(start: [u8]) -> Bool {
+  if start.size <= first_room { return false }
+  var at: Int = first_signature.size + 8
+  attempts = bytes.try_decode_at<u32>(start[..at + 5], edit at) else 0
+  start.size > first_room + 4 * Int(attempts)
 }
 
 fn seal(contents: [u8]) -> List<u8> {
@@ -68,6 +83,7 @@ fn unseal(file: [u8]) -> [u8] fails Damage {
   end = file.size - checksum_size
   if end < start or file.load_le32(end) != crc.crc32(0, file[..end]) { fail :bad_checksum }
   if has_size and file.load_le64(signature.size) != file.size { fail :bad_size }
+  if not has_size and overruns_first_format(file) { fail :bad_size }
   file[start..end]
 }
 
