@@ -74,10 +74,14 @@ marks can steer the learning. That the readings are what a noisy sensor would gi
 
 **A resumed lesson matches an uninterrupted one.** After any number of attempts, a lesson that's
 encoded, decoded and resumed is the same in every field, and an attempt depends on nothing else.
-The bytes that `--save` writes are those of the lesson as its last attempt left it, and `--load`
-starts the lesson that its file holds. A table with another fingerprint is refused. The proof is
-about one build, and stops at the lesson: what's drawn, and resuming in a later build, are only
-tested.
+- A new lesson starts from the beginning, with the seed that was asked for, and `--load` starts the
+  lesson that its file holds.
+- A table that can be read is refused only if it's damaged, has another fingerprint, or has a seed
+  other than the one asked for. Each of those is always refused, if the damage is of a kind below.
+- `--save` writes the lesson as its last attempt left it, to the file that was named. That's tried
+  even if the output failed.
+- The proof is about one build, and stops at the lesson. What's drawn, reading the options, saving
+  at a signal and resuming in a later build are only tested.
 
 **A damaged table file is refused.**
 - That's proved if any one byte of a good file is changed, and if a file that this version saved is

@@ -75,6 +75,25 @@ fn start(options: Options) -> Lesson {
     }
   }
 
+  // It has the seed that was asked for, and one that isn't loaded starts from the beginning.
+  claim if succeeds and options.seed is some(given) { result.progress().seed == given }
+  claim if options.load is none {
+    succeeds and identical(result, Lesson(options.seed else default_seed))
+  }
+
+  // A table is refused only for a reason that's true of it.
+  claim every contents: List<u8> {
+    if options.load is some(file) and io.holds(file.path().display(), contents) {
+      if fails Damage(_) {
+        table_file.decode(contents) fails _
+      } else if fails OtherAutomaton(_) {
+        Lesson.resume(table_file.decode(contents)) fails _
+      } else if fails OtherSeed(_) {
+        options.seed is some(given) and given != table_file.decode(contents).seed
+      }
+    }
+  }
+
   file = options.load else return Lesson(options.seed else default_seed)
   load(file.path(), options.seed)
 }
@@ -135,8 +154,14 @@ fn run(options: Options) -> u8 {
 
   // What's saved is that lesson. If none could start, as with a damaged table, nothing is saved.
   claim before save(_, practice) { is_untouched(practice) }
-  claim if options.save is not none and result == 0 { save returned _ }
   claim never uses files except [start, save]
+
+  // It goes to the file that was asked for, and a save is tried even if the output failed.
+  claim before save(to, _) { options.save is some(file) and to == file.path() }
+  claim if options.save is not none and result == 0 { save returned _ }
+  claim if options.save is not none {
+    after start returned _ { save called }
+  }
 
   var practice = start(options) catch e {
     return match e {
