@@ -106,6 +106,15 @@ test "the wildest table that loads can be played, shown and saved" with scenario
   })
 }
 
+// A round trip alone would miss a change to the format, which would lose everyone's saved tables.
+test "a table is saved just as the version that began this format saved it" with scenarios {
+  with_tool(() => {
+    _ = run_command("-n 2 --seed 9 --save t")
+    file = saved("t")
+    expect file.size == 690_828 and file.le32(file.size - 4) == 0xea57_5b0e
+  })
+}
+
 // What the first version saved, which had no fingerprint and no size.
 data FirstProgress is Bytes { seed: u64, history: List<u32>, table: Table }
 
