@@ -37,11 +37,14 @@ It needs a terminal whose font has braille, and draws larger in a larger window.
     tmp/copperplate -n 80 --load tmp/my.table            # attempts 21 to 100
 
 Ctrl-C stops the lesson, and `--save` still saves it. The exit code is 1 for a table that's refused
-or can't be read or saved, 2 for a wrong option, and 3 if output was lost.
+or can't be read or saved, 2 for a wrong option, and 3 if output was lost. After a signal it's the
+signal's, such as 130, even if the save then failed, which is reported on stderr.
 
 A table suits only the automaton that learned it. So its file has a fingerprint, which is a checksum
 of a two-attempt lesson that's run as the program is built. If you change the physics, the lettering
-or the tuning, the fingerprint changes by itself, and older tables are refused.
+or the tuning in a way that shows in those two attempts, the fingerprint changes by itself, and
+older tables are refused. A change that shows only later, such as a gain that falls near the floor,
+leaves it as it was.
 
 ## How it works
 Two arms meet at the pen, and a third joint presses the nib to swell the downstrokes. Each joint is
@@ -76,8 +79,8 @@ marks can steer the learning. That the readings are what a noisy sensor would gi
 encoded, decoded and resumed is the same in every field, and an attempt depends on nothing else.
 - A new lesson starts from the beginning, with the seed that was asked for, and `--load` starts the
   lesson that its file holds.
-- A table that can be read is refused only if it's damaged, has another fingerprint, or has a seed
-  other than the one asked for. Each of those is always refused, if the damage is of a kind below.
+- A table that this version saved, and that can be read, is refused only if it's since been changed,
+  or if another seed is asked for. One with another seed or fingerprint is always refused.
 - `--save` writes the lesson as its last attempt left it, to the file that was named. That's tried
   even if the output failed.
 - The proof is about one build, and stops at the lesson. What's drawn, reading the options, saving
@@ -103,6 +106,8 @@ call the simulation of the machine or its joints.
   show in two attempts, so a test also holds a 300-attempt lesson to the first version's result.
 - The physics, the filters, the marking, the display, the options and the speed.
 - A file in the first format, which has no size, is refused if it's cut short or extended.
+  A good one loads, however long its lesson was.
+- Loading a table with a long tail reads about twice the size that the table gives, at most.
 - Damage to several bytes is left to a CRC-32, which misses about one case in four billion, and even
   then a command past the limits is refused.
 - A crash or a failing disk during a save leaves the old table or the new one.

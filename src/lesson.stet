@@ -30,7 +30,7 @@ pub fn Lesson.new(seed: u64, flaws: Flaws = Flaws {}) -> Lesson {
 
 // A table suits only the automaton that learned it, so its file says which that was. This is a
 // checksum of a short lesson, worked out as the program is built, so it changes by itself with the
-// physics, the noise, the lettering, the tuning or the marking.
+// physics, the noise, the lettering, the tuning or the marking, if the change shows that early.
 const fingerprint: u32 = checksum_after(2)
 
 fn checksum_after(attempts: Size) -> u32 {
