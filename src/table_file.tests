@@ -70,10 +70,15 @@ test "reading goes to a table's end, and under a megabyte further" (
   expect_read_just_far_enough(progress_with(seed, history, commands), tail)
 }
 
-test "that holds for the widest numbers, and for a lesson of any length" {
-  history = List.filled(each(0, 1, 23, 24, 256, 65_536, 2_000_000), u32.max_value())
+test "that holds for the widest table, and for a history of any length and width" {
+  error: u32 = each(26, 256, u32.max_value())
+  history = List.filled(each(0, 1, 23, 24, 256, 65_536, 2_000_000), error)
   table: Table = List.filled(stroke_ticks, [-motor_limit; 3])
   expect_read_just_far_enough(Progress { seed: u64.max_value(), history, table }, 0xff)
+}
+
+test "a small first error isn't taken for the number of attempts" {
+  expect_read_just_far_enough(progress_with(0, [26], [0, 0, 0]), 0)
 }
 
 // The same fields as Progress, with none of its rules.
