@@ -23,6 +23,9 @@ const checksum_size = 4
 // most.
 const first_room = 14 * stroke_ticks + 100
 
+// The byte that starts a list of two-byte numbers, in Stet's binary format.
+const packed_u16 = 233
+
 // The history has each attempt's rms error, in micrometers.
 pub data Progress {
   seed: u64,
@@ -58,14 +61,23 @@ pub fn is_hopeless(start: [u8]) -> Bool {
   not start.starts_with(first_signature) or overruns_first_format(start)
 }
 
-// The first format gives no size, but its history comes first, and says how many attempts it has.
-// That count follows the record's 7-byte header and a byte that gives the numbers' width, which is
-// there because the first error is over 255. See `stet doc BYTES.binary`.
+// The first format gives no size, but its history comes first, after the record's 7-byte header,
+// and says how many attempts it has. See `stet doc BYTES.binary`.
 fn overruns_first_format(start: [u8]) -> Bool {
   if start.size <= first_room { return false }
-  var at: Int = first_signature.size + 8
-  attempts = bytes.try_decode_at<u32>(start[..at + 5], edit at) else 0
-  start.size > first_room + 4 * Int(attempts)
+  history_at = first_signature.size + 7
+  var head = copy start[history_at..history_at + 6], at: Int = 0, width: Int = 1
+
+  // A list of one-byte numbers starts with its count, plus 64. Any other gives its width first.
+  if 64 <= head[0] < 96 {
+    head[0] -= 64
+  } else {
+    width = if head[0] == packed_u16 { 2 } else { 4 }
+    at = 1
+  }
+
+  attempts = bytes.try_decode_at<u32>(head, edit at) else 0
+  start.size > first_room + width * Int(attempts)
 }
 
 fn seal(contents: [u8]) -> List<u8> {
