@@ -7,6 +7,7 @@ import terminal
 import ./automaton
 import ./display { Window }
 import ./lesson { Lesson, OtherAutomaton }
+import ./save_path
 import ./table_file { Damage, Progress }
 
 type Count = Int where it >= 1, "must be at least 1"
@@ -109,6 +110,8 @@ fn save(file: Path, practice: Lesson) {
   io.save(file, table_file.encode(practice.progress()))
 }
 
+fn report_unsaved(error: io.Error) -> u8 { io.report(1, "copperplate: can't save {error}") }
+
 // Returns none unless the output is a terminal that can redraw.
 fn terminal_window() -> Window? {
   if terminal.palette(:output) is :plain { return none }
@@ -154,14 +157,16 @@ fn run(options: Options) -> u8 {
 
   // What's saved is that lesson. If none could start, as with a damaged table, nothing is saved.
   claim before save(_, practice) { is_untouched(practice) }
-  claim never uses files except [start, save]
+  claim never uses files except [start, save_path.check, save]
 
   // It goes to the file that was asked for, and a save is tried even if the output failed.
   claim before save(to, _) { options.save is some(file) and to == file.path() }
   claim if options.save is not none and result == 0 { save returned _ }
   claim if options.save is not none {
-    after start returned _ { save called }
+    after start returned _ { save_path.check called }
   }
+
+  claim after save_path.check returned _ { save called }
 
   var practice = start(options) catch e {
     return match e {
@@ -175,6 +180,11 @@ fn run(options: Options) -> u8 {
     }
   }
 
+  // A signal doesn't cut this short, so a lesson that's stopped at once is still saved.
+  if options.save is some(file) {
+    as_cleanup(() => save_path.check(file.path())) catch e { return report_unsaved(e) }
+  }
+
   // What was learned is saved even if the lesson is interrupted, or couldn't be shown.
   var exit_code: u8 = 0
   teach(edit practice, options) catch e {
@@ -186,9 +196,7 @@ fn run(options: Options) -> u8 {
   }
 
   if options.save is some(file) {
-    as_cleanup(() => save(file.path(), practice)) catch e {
-      return io.report(1, "copperplate: can't save {e}")
-    }
+    as_cleanup(() => save(file.path(), practice)) catch e { return report_unsaved(e) }
   }
 
   exit_code

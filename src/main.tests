@@ -3,6 +3,7 @@ import bytes { Bytes }
 import crc
 import extra/tui
 import server/scenarios { CommandResult, HostProcess, run_command, start_command }
+import server/scenarios { main_host }
 import server/scenarios { check_all_or_nothing, check_concurrent, read_file_bytes, write_file }
 import ./firmware { Table }
 import ./hardware { Command, motor_limit, stroke_ticks }
@@ -227,5 +228,143 @@ test "a reader that goes away ends the lesson quietly, and it's saved" with scen
     process.close_output()
     expect process.wait_for_exit(1m) == 141 and process.stderr() == ""
     expect run_command("-n 1 --load t").exit_code == 0
+  })
+}
+
+// Every file on the machine with its contents, and every folder.
+fn disk_contents() -> (Map<Text, List<u8>>, Map<Text, Bool>) {
+  main_host().edit_disk(disk => (disk.files, disk.folders))
+}
+
+fn expect_no_lesson(command: Str, exit_code: Int, message: Str) {
+  before = disk_contents()
+  expect run_command(command) == CommandResult { exit_code, stderr: "copperplate: {message}\n" }
+  expect disk_contents() == before
+}
+
+test "an unusable --save path is refused before the first attempt" with scenarios {
+  with_tool(() => {
+    write_file("lessons/notes.txt", "Week 1\n")
+    write_file("notes.txt", "Week 1\n")
+    expect_no_lesson(
+      "--save nofolder/my.table",
+      1,
+      `can't save "nofolder/my.table": no such file or folder`,
+    )
+    expect_no_lesson("-n 3 --pause 0s --save lessons", 1, `can't save "lessons": it's a folder`)
+    expect_no_lesson(
+      "-n 3 --pause 0s --save notes.txt/my.table",
+      1,
+      `can't save "notes.txt/my.table": it isn't a folder`,
+    )
+  })
+}
+
+test "a wrong option, and then a wrong --load, are reported before --save" with scenarios {
+  with_tool(() => {
+    write_file("bad.table", "This is a note about the lesson, and no table.\n")
+    expect run_command("-n 0 --load bad.table --save nofolder/my.table") == run_command("-n 0")
+    expect_no_lesson(
+      "-n 3 --pause 0s --load bad.table --save nofolder/my.table",
+      1,
+      "refused the table: it isn't a table file",
+    )
+    expect_no_lesson("--load t --save nofolder/t", 1, `can't load "t": no such file or folder`)
+    _ = run_command("-n 1 --seed 9 --save t")
+    expect_no_lesson("--load t --seed 8 --save nofolder/t", 2, "that lesson's seed is 9")
+  })
+}
+
+const first_attempt_of_seed_7 = """
+  ╭──────────────────────────────────────────────────────────╮ Attempt 1
+  │                   ⣠⠶⠋               ⣀⣀            ⣀⣠⢤⡄   │
+  │      ⠒⠦⣄⡀      ⢀⣴⠟⠁         ⢀⣀  ⣀⡴⠒⢉⡡⠞       ⢀⣠⠴⠚⠉⣠⠴⠋    │ Pen error
+  │         ⢹⡆   ⡠⣺⣟⠁       ⣠⡶⣟⣴⠟⢁⡤⠞⢁⡤⠖⠉       ⣠⠖⠋ ⣠⠴⠊⠁      │  rms    10.107 mm
+  │         ⣸⠃⢀⡴⣪⠾⠁⠉⠛⠶⣤⣀⣀⣀⢔⣿⣿⣷⡟⢡⠶⠋⡠⠔⠉       ⢀⣠⠞⠁⣠⠴⠋⠁         │  worst  24.035 mm
+  │         ⣿⠔⢩⡾⠋   ⢀⣤⠶⣯⠞⣩⣿⣿⡟⢁⡟⢋⠔⠋   ⣀⣤⠾⣃⣤ ⣠⡞⠁⡠⢚⡵⠚⠋⢉⣩⣇   ⣀⣤⡤⢤│
+  │   ⡴⠋⠉⠉⠙⢶⣄⣴⠏   ⢀⣴⢟⣡⡞⢡⣾⢟⡿⢃⣴⡯⠞⠁  ⣀⢴⡾⣟⠵⠊⠁⢀⣼⠋⡰⠊ ⠛⠒⠒⣉⣽⠟⢁⣠⣴⠟⢋⡥⠞⠉│ rms by attempt
+  │  ⣸⠁    ⣠⡿⠳⣄⡀ ⣴⢟⣱⡫⠊⣴⡟⣵⠏⢠⡾⠋  ⣀⠴⣪⣿⠿⠊⠁  ⢀⣾⢡⠞    ⣀⡾⢋⣠⣴⠛⠉⡠⠞⠉   │  10┤⠒
+  │  ⡇    ⣴⠟  ⠈⢙⣾⠷⠛⠉⢀⣾⢋⡾⢃⣴⡿⠁⢀⡤⠞⢡⡾⠛⠁     ⣼⠇⣿ ⢀⣀⠴⠋⠛⢺⡽⠋⢀⠔⠋      │    │
+  │  ⡇  ⣠⡾⠁    ⠈⠁  ⢀⡾⠁⠾⠕⠁⠘⠷⠚⠉           ⢿⡬⠿⠒⠉  ⢠⡼⠋⣠⠜⠁        │    │
+  │  ⠳⠤⠞⠋          ⠈     ⣠⡴⠋             ⣀⣤⡄  ⣴⠏⣠⠚           │   1┤
+  │                    ⣴⠟⠋    ⣀⣀ ⢀⣠⡄  ⣠⣴⠿⠛⠉ ⢀⡼⢁⠞             │    │
+  │                ⠐⢶⣴⣟⠁   ⣀⠴⢋⣽⣣⠔⣫⡾⢁⣠⠞⠋    ⢠⢞⠔⠁              │    │
+  │                ⣰⠞⠁⣉⠿⢶⡦⣞⣁⣠⡾⠯⣅⣴⣫⣴⠋      ⢀⡏⠈                │ 0.1┤
+  │             ⢀⣴⡿⣁⠔⠋⢀⣴⡿⠁⢀⣾⠋ ⣠⡾⣫⠟⠁   ⣀⣤⡶⠖⣂⣤ ⣠⠤⠴⠒⠤⢄⡀         │    │
+  │           ⣠⠖⣿⡯⠚⠁ ⢐⣿⠟ ⣰⡟⠁⢀⡼⢋⡞⠁ ⣀⠤⣺⠿⣋⡥⠒⠉ ⠁⡞⠁     ⢹⡄        │    │
+  │       ⣀⣠⠶⠋⢁⡾⠋  ⢠⣮⡾⠃⢠⣾⠋ ⣠⡿⣵⠏⣀⠴⢋⣵⣿⠕⠊⠁     ⠙⠲⠤⣄⣀ ⢀⡾         │0.01┤
+  │      ⠉⠁  ⣠⡿⠁  ⣰⣵⠟ ⣰⡿⠁ ⣴⢟⣾⡧⠚⠁ ⠛⠋             ⠈⡩⠟⠒         │    └──────────────
+  │⣍⡉⠉⠉⠉⠉⠉⠒⠒⠲⠿⢥⣀⣀ ⠛⠁ ⣼⠟  ⣼⠋⠈⠉                 ⣀⡴⠊⠁           │     1           25
+  │ ⠉⠙⠒⠒        ⠈⠉⠑⠒⠦⢄⣀⡀                  ⣀⣠⠔⠋⠁              │
+  ╰──────────────────────────────────────────────────────────╯
+  """
+
+const second_attempt_of_seed_7 = """
+  ╭──────────────────────────────────────────────────────────╮ Attempt 2
+  │                   ⢀⣠⠆                             ⢀⣀     │
+  │       ⢤⣀       ⢀⣠⠖⠉             ⢀⡤⠖⣫⠟         ⣀⠴⠒⠉⣉⠜     │ Pen error
+  │        ⠈⣿    ⣠⣶⣛⣁       ⣠⡄ ⣠⡤⢀⡠⠞⣁⡤⠚⠁       ⣠⠖⠋⠁⢀⡤⠚⠁      │  rms     7.983 mm
+  │        ⢠⡟ ⣠⢔⡽⠋ ⠉⠻⢶⣄ ⢀⣀⣴⣿⣋⣠⡾⢏⡴⢋⡠⠚⠁        ⣠⠞⠁⢀⡤⠚⠁         │  worst  19.198 mm
+  │        ⠸⠗⢋⡴⠏⠁   ⢀⣠⣭⣩⢟⡵⢋⢴⣿⢟⣽⣋⠔⠋   ⣀⣴⠆   ⢀⡴⠃⣠⠔⣩⠞⠋⣻     ⣀⣀⣤ │
+  │    ⣀⠤⢤⣀⡀⣠⠟⠁    ⣴⢟⣵⠋⣡⢟⠕⣣⠞⣡⡿⠋⠁  ⣠⢴⡿⢋⡡⠖⠋⠁⢠⡾⣡⠊⠁ ⠙⠒⣶⣫⡿⠃⣠⡴⢟⡭⠞⠁ │ rms by attempt
+  │  ⢀⡞   ⢠⡿⠛⠦⣄⡀ ⣠⣾⡵⠊⢀⣴⠿⢁⡾⢋⣴⠏  ⢀⡴⣪⣿⡯⠚⠉   ⢀⣿⠟⠁  ⢀⣠⣾⣟⣥⣶⠟⣡⠖⠉    │  10┤⠒⡄
+  │  ⢸  ⢀⣴⠏    ⠉⠹⠟⠉ ⢠⡿⠋⢠⣿⠕⢹⡟⣀⡤⠞⠁⠸⠛⠁      ⣸⡏ ⢀⡠⠖⠋⠈⢉⡴⢋⡵⠊⠁      │    │
+  │  ⠸⣄⡤⠟⠁          ⠛  ⠈⠁ ⠈⠉⠁            ⠘⠓⠋⠉   ⣴⢋⡵⠊         │    │
+  │                      ⣠⡤              ⣀⡀   ⢠⣾⡵⠉           │   1┤
+  │                   ⢀⣴⠟⠋           ⢀⡠⢖⣫⠟⠁  ⣰⣯⠊             │    │
+  │                 ⢠⣴⣟⠁    ⣀⣴⡆ ⣠⣴⠆⣠⢴⡫⠖⠉    ⣰⡟⠁              │    │
+  │               ⢀⣴⠋⠁⠙⣳⣦⣄⣠⣚⣵⣋⣤⣮⣿⢃⣼⠕⠋       ⠉                │ 0.1┤
+  │             ⣀⣴⠟⠁⣠⠔⢋⣽⠗⠋⣠⣟⠕⢋⡴⢋⡴⠋    ⢀⣠⠴⠂    ⢀⣀⣀⡀           │    │
+  │          ⢀⡤⢚⣵⢃⠴⠋ ⣠⡾⠃⢠⣾⠟⠁⣠⣞⣵⠟   ⣠⣴⠞⢋⡠⠴⠊⠉ ⢠⡞⠉  ⠉⢳⡄         │    │
+  │       ⣀⡴⠞⠉⢠⣾⠟⠁ ⢀⣼⠏ ⣰⠟⠁ ⣼⢟⣿⠋⢀⡠⢖⣿⣟⠥⠚⠉      ⠙⠒⠦⢤⣀⡼⠁         │0.01┤
+  │ ⢀⡤⠤⠤⠤⠬⠥⢤⣀⣰⡟⠁  ⠰⠟⠁ ⣴⠏ ⢀⡾⠃⠸⠧⠖⠋ ⠈⠉⠁           ⢀⡠⠞⠉          │    └──────────────
+  │ ⠈⢧⡀       ⠈⠉⠑⠒⠦⠤⣀⣈⠁  ⠈⠁                 ⢀⡤⠖⠋             │     1           25
+  │   ⠉⠒              ⠉⠑⠒⠤⠤⣀⣀⡀         ⣀⣠⠤⠖⠊⠁                │
+  ╰──────────────────────────────────────────────────────────╯
+  """
+
+test "lessons that are refused don't harm a table, which can still be resumed" with scenarios {
+  with_tool(() => {
+    expect run_command("-n 1 --seed 7 --pause 0s --save my.table")
+      == CommandResult { exit_code: 0, stdout: "{first_attempt_of_seed_7}\n" }
+    expect disk_contents().0.keys() == ["my.table"]
+    expect_no_lesson(
+      "-n 5 --pause 0s --load my.table --save nofolder/my.table",
+      1,
+      `can't save "nofolder/my.table": no such file or folder`,
+    )
+    expect_no_lesson(
+      "-n 5 --seed 8 --pause 0s --load my.table --save my.table",
+      2,
+      "that lesson's seed is 7",
+    )
+    expect run_command("-n 1 --pause 0s --load my.table --save my.table")
+      == CommandResult { exit_code: 0, stdout: "{second_attempt_of_seed_7}\n" }
+    expect disk_contents().0.keys() == ["my.table"]
+  })
+}
+
+test "no file changes while a lesson runs, or if it's killed" with scenarios {
+  path = each("earlier", "new")
+  with_tool(() => {
+    _ = run_command("-n 1 --save earlier")
+    before = disk_contents()
+    process = start_command("--pause 1s --save {path}")
+    expect process.wait_for_exit(1.5s) is none and disk_contents() == before
+    process.signal(:kill)
+    expect process.wait_for_exit(1m) == 137 and disk_contents() == before
+  })
+}
+
+test "a disk that fills meanwhile is reported when the lesson stops" with scenarios {
+  with_tool(() => {
+    _ = run_command("-n 1 --save t")
+    before = disk_contents()
+    process = start_command("-n 2 --pause 1s --save t")
+    expect process.wait_for_exit(0.5s) is none
+    main_host().edit_disk(disk => { disk.free_bytes = 0 })
+    expect process.wait_for_exit(1m) == 1 and process.stdout().count("Attempt") == 2
+    expect process.stderr() == "copperplate: can't save \"t\": the disk is full\n"
+    expect disk_contents() == before
   })
 }
