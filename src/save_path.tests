@@ -6,7 +6,10 @@ with Fs, Disk, FileInfo, FileControl = FakeDisk.new()
 fn make_places() {
   io.make_folders("folder")
   io.make_folders("locked")
-  for name in ["file", "read_only", "locked/file"] { Fs.write_file(name, "earlier") }
+  for name in ["file", "read_only", "locked/file", "/dev/printer", "/sys/setting"] {
+    Fs.write_file(name, "earlier")
+  }
+
   file_details.chmod("read_only", 0o444)
   file_details.chmod("locked", 0o555)
   file_details.make_pipe("pipe", 0o666)
@@ -15,11 +18,23 @@ fn make_places() {
   file_details.make_symlink("folder", "to_folder")
   file_details.make_symlink("nofolder/new", "to_nowhere")
   file_details.make_symlink("/dev/null", "to_null")
+  file_details.make_symlink("new/", "to_slash")
 }
 
 test "a path that passes can be saved to, and is left as it was until then" {
   make_places()
-  file: Path = each("new", "file", "to_file", "to_new", "to_folder/new", "/dev/null", "to_null")
+  file: Path = each(
+    "new",
+    "file",
+    "to_file",
+    "to_new",
+    "to_folder/new",
+    "/dev/null",
+    "to_null",
+    "/dev/printer",
+    "/dev/new",
+    "/sys/setting",
+  )
   before = copy Fs.files
   check(file)
   expect Fs.files == before
@@ -38,6 +53,14 @@ test "a path that can't be saved to is refused, for the reason that a save would
     "locked/new",
     "to_folder",
     "to_nowhere",
+    "folder/",
+    "new/",
+    "file/",
+    "new/.",
+    ".",
+    "to_new/",
+    "to_slash",
+    "/dev/nofolder/new",
   )
   before = copy Fs.files
   check(file) catch refusal {
@@ -49,4 +72,23 @@ test "a path that can't be saved to is refused, for the reason that a save would
   }
 
   panic("the check and the save should both have failed")
+}
+
+test "a name that's too long is refused, and the longest that fits isn't" {
+  check("./{"n".repeat(255)}")
+  expect check("./{"n".repeat(256)}") fails io.Error { reason: :invalid, .. }
+}
+
+test "a place in /dev or /sys that the user may not write is refused" {
+  make_places()
+  file_details.chmod("/dev", 0o555)
+  file_details.chmod("/sys/setting", 0o444)
+  expect check(each("/dev/new", "/sys/setting")) fails io.Error { reason: :denied, .. }
+}
+
+// The fake disk lets a save make this file, but Linux doesn't.
+test "a new name in /sys is refused, even through a link" {
+  make_places()
+  file_details.make_symlink("/sys/new", "to_sys")
+  expect check(each("/sys/new", "to_sys")) fails io.Error { reason: :denied, .. }
 }
