@@ -3,6 +3,10 @@
 import file_details
 import io
 import system
+import unix { Process }
+
+const root_user = 0
+const sticky_bit = 0o1000
 
 // A trial save got as far as asking for the file's contents.
 type ReadyToWrite {}
@@ -12,13 +16,23 @@ type ReadyToWrite {}
 pub fn check(file: Path) fails io.Error {
   io.save_with(file, _ => fail ReadyToWrite {}) catch e {
     match e {
-      ReadyToWrite(_) => {}
+      ReadyToWrite(_) => check_owner(file)
       io.Error { reason: :invalid, .. } => check_without_trial(file)
 
       // The trial's own error may have a remark added to its path.
       io.Error(error) => fail io.error(file, error.reason)
     }
   }
+}
+
+// A trial stops short of the rename that ends a save. In a sticky folder, such as one that a class
+// shares, only root and the owner of the file or of the folder may do that, whoever may write it.
+fn check_owner(file: Path) fails io.Error {
+  entry = file_details.metadata(file, follow: false) else return
+  user = Process.user()
+  if entry.kind is not :file or user == root_user or user == entry.user { return }
+  folder = file_details.metadata_of(open_parent(file))
+  if folder.mode & sticky_bit != 0 and user != folder.user { fail io.error(file, :denied) }
 }
 
 // A trial calls a path invalid if it's malformed, but also if it's in /dev or /sys, where

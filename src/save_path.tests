@@ -1,7 +1,8 @@
 import file_details
 import system { FakeDisk }
+import unix { FakeProcess }
 
-with Fs, Disk, FileInfo, FileControl = FakeDisk.new()
+with Fs, Disk, FileInfo, FileControl = FakeDisk.new(), Process = FakeProcess.new()
 
 fn make_places() {
   io.make_folders("folder")
@@ -91,4 +92,23 @@ test "a new name in /sys is refused, even through a link" {
   make_places()
   file_details.make_symlink("/sys/new", "to_sys")
   expect check(each("/sys/new", "to_sys")) fails io.Error { reason: :denied, .. }
+}
+
+test "in a sticky folder, only root or an owner may replace a file that all may write" {
+  (teacher, author, classmate) = (1000, 1001, 1002)
+  is_sticky = each(true, false)
+  Fs.write_file("class/t", "earlier")
+  file_details.chmod("class/t", 0o666)
+  file_details.chown("class/t", author, none)
+  file_details.chmod("class", if is_sticky { 0o1775 } else { 0o775 })
+  file_details.chown("class", teacher, none)
+
+  user = each(0, teacher, author, classmate)
+  Process.own_user = user
+  check("class/new")
+  if is_sticky and user == classmate {
+    expect check("class/t") fails io.Error { reason: :denied, .. }
+  } else {
+    check("class/t")
+  }
 }
