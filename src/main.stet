@@ -168,6 +168,20 @@ fn run(options: Options) -> u8 {
 
   claim after save_path.check returned _ { save called }
 
+  // The path is tried after the lesson has started, and nothing is played or shown until it passes.
+  claim before save_path.check(tried) {
+    start returned _ and options.save is some(file) and tried == file.path()
+  }
+
+  claim before Lesson.attempt(_) { options.save is none or save_path.check returned _ }
+  claim before io.write_stdout(_) { options.save is none or save_path.check returned _ }
+  claim if save_path.check failed _ { result == 1 and save never called }
+
+  // The lesson is saved once, and only when it has stopped.
+  claim save.calls.size <= 1
+  claim before save(_, _) { teach returned _ or teach failed _ }
+  claim before Lesson.attempt(_) { save never called }
+
   var practice = start(options) catch e {
     return match e {
       io.Error(error) => io.report(1, "copperplate: can't load {error}")

@@ -14,6 +14,28 @@ type ReadyToWrite {}
 // Fails as a save would, if that can be foreseen. It begins a real save and abandons it, so the
 // rules on links, names and permissions are the save's own.
 pub fn check(file: Path) fails io.Error {
+  // The only real save that it makes is of no bytes, to something that isn't a plain file.
+  claim before io.save(to, contents, _) {
+    to == file
+      and contents.is_empty()
+      and last io.stat(file) returned some(target)
+      and target.kind is not :file
+  }
+
+  // The trial is never completed.
+  claim io.save_with never returned _
+
+  // Apart from that and the trial, it makes, writes, renames and removes nothing.
+  claim before io.open_to_write(_, create, _) { not create }
+  claim never uses files except [
+    files.read,
+    io.save_with,
+    io.save,
+    io.open_to_write,
+    open_parent,
+    FileControl.check_write_access_in,
+  ]
+
   io.save_with(file, _ => fail ReadyToWrite {}) catch e {
     match e {
       ReadyToWrite(_) => check_owner(file)
