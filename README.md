@@ -40,11 +40,24 @@ Ctrl-C stops the lesson, and `--save` still saves it. The exit code is 1 for a t
 or can't be read or saved, 2 for a wrong option, and 3 if output was lost. After a signal it's the
 signal's, such as 130, even if the save then failed, which is reported on stderr.
 
+A `--save` path that can't be used is refused before the first attempt, and missing folders aren't
+made. What can't be foreseen, such as a full disk, is reported when the lesson stops, and the lesson
+is lost. So is a rare refusal that's hidden behind a link, as when it leads to a file in /sys, or to
+someone else's in a sticky folder. The path is tried with a hidden file beside it, which is removed
+at once. Only a kill in that instant leaves it, and the next save removes it.
+
+- `--save` replaces whatever its file held, even a longer lesson or something that isn't a table.
+- A lesson is saved once, when it stops, so SIGKILL, SIGQUIT or a power cut loses all of that run.
+- A lesson can be resumed only with its own seed. Another `--seed` is refused, with exit code 2.
+- A lesson has no longest length, so a damaged file may be read into memory as far as the size that
+  it claims, before it's refused.
+
 A table suits only the automaton that learned it. So its file has a fingerprint, which is a checksum
 of a two-attempt lesson that's run as the program is built. If you change the physics, the lettering
 or the tuning in a way that shows in those two attempts, the fingerprint changes by itself, and
-older tables are refused. A change that shows only later, such as a gain that falls near the floor,
-leaves it as it was.
+older tables are refused, with no way to override that. A change that shows only later, such as a
+gain that falls near the floor, leaves it as it was. A file in the first format has no fingerprint,
+and is taken to be this automaton's.
 
 ## How it works
 Two arms meet at the pen, and a third joint presses the nib to swell the downstrokes. Each joint is
@@ -86,6 +99,13 @@ encoded, decoded and resumed is the same in every field, and an attempt depends 
 - The proof is about one build, and stops at the lesson. What's drawn, reading the options, saving
   at a signal and resuming in a later build are only tested.
 
+**The `--save` path is tried first, and its file changes only when the lesson stops.**
+- The path is tried after any table has been loaded, and no attempt is made or shown until it has
+  passed. If it fails, the exit code is 1 and nothing is saved. Which paths pass is only tested.
+- Trying it completes no save, except one of no bytes to something that was just seen not to be a
+  plain file, such as a device. That the abandoned save leaves no trace is only tested.
+- The table is saved at most once, after the lesson has stopped, and no attempt follows that.
+
 **A damaged table file is refused.**
 - That's proved if any one byte of a good file is changed, and if a file that this version saved is
   cut short anywhere, or has anything added to its end.
@@ -110,6 +130,8 @@ call the simulation of the machine or its joints.
 - Loading a table with a long tail reads about twice the size that the table gives, at most.
 - Damage to several bytes is left to a CRC-32, which misses about one case in four billion, and even
   then a command past the limits is refused.
+- An unusable `--save` path is refused, and a usable one isn't. Permissions are tested on a simulated
+  disk, and devices, pipes and links on the real system too (test/save_path.sh).
 - A crash or a failing disk during a save leaves the old table or the new one.
 
 ## What's checked at run time
