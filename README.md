@@ -42,9 +42,9 @@ signal's, such as 130, even if the save then failed, which is reported on stderr
 
 A `--save` path that can't be used is refused before the first attempt, and missing folders aren't
 made. What can't be foreseen, such as a full disk, is reported when the lesson stops, and the lesson
-is lost. So is a rare refusal that's hidden behind a link, as when it leads to a file in /sys, or to
-someone else's in a sticky folder. The path is tried with a hidden file beside it, which is removed
-at once. Only a kill in that instant leaves it, and the next save removes it.
+is lost. That also goes for a few odd places, such as a link to a file in /sys, or to someone else's
+in a sticky folder. The path is tried with a hidden file beside it, which is removed at once. Only a
+kill in that instant leaves it, and the next save removes it.
 
 - `--save` replaces whatever its file held, even a longer lesson or something that isn't a table.
 - A lesson is saved once, when it stops, so SIGKILL, SIGQUIT or a power cut loses all of that run.
