@@ -1,7 +1,7 @@
 // The simulated machine, for the length of one stroke. Only this side knows where the pen truly is.
 import random { Rng }
 import ./hardware { Arms, Commands, Reading, Readings }
-import ./hardware { counts_per_radian, joint_count, stroke_ticks }
+import ./hardware { counts_per_radian, joint_count, sensor_limit, stroke_ticks }
 import ./joint { Joint }
 import ./linkage
 import ./pen { Pen }
@@ -74,7 +74,8 @@ fn triangular(bits: u64) -> F64 {
   F64(Int(bits >> 32) - Int(bits & 0xffff_ffff)) / F64(1 << 32)
 }
 
+// The end stops keep an arm within its sensor's range, but loud noise can push the sensor past it.
 fn sense(angle: F64) -> Reading {
   counts = (angle * counts_per_radian).to_int() else panic("an angle is finite")
-  Reading.of(counts) else panic("the end stops keep an arm within its sensor's range")
+  Reading(counts.clamp(-sensor_limit, sensor_limit))
 }

@@ -1,4 +1,4 @@
-import ./hardware { Command, motor_limit, sensor_limit }
+import ./hardware { Command, motor_limit }
 
 // Holds the commands for a whole stroke, and returns the readings.
 fn hold(edit machine: Automaton, commands: Commands) -> List<Readings> {
@@ -43,4 +43,14 @@ test "shaking the arms as hard as the motors can breaks nothing" (half_period: u
 test "the worst noise at an end stop is within the sensor's range" {
   worst = linkage.end_stop + Flaws {}.noise * noise_kick / noise_decay
   expect worst * counts_per_radian < F64(sensor_limit)
+}
+
+test "a sensor that's pushed past its range reads its limit" {
+  expect [-1.3, -1.2, -1.1875, 1.1875, 1.2, 1.3].map(sense)
+    == [-1_200_000, -1_200_000, -1_187_500, 1_187_500, 1_200_000, 1_200_000]
+
+  var machine = Automaton(Flaws { slack: 0.1, noise: 0.05 }, random.new(1))
+  readings = hold(edit machine, [motor_limit, -motor_limit, 0])
+  expect readings.map(all => all[0]).max() == 1_200_000
+  expect readings.map(all => all[1]).min() == -1_200_000
 }
