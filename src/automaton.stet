@@ -76,6 +76,8 @@ fn triangular(bits: u64) -> F64 {
 
 // The end stops keep an arm within its sensor's range, but loud noise can push the sensor past it.
 fn sense(angle: F64) -> Reading {
-  counts = (angle * counts_per_radian).to_int() else panic("an angle is finite")
-  Reading(counts.clamp(-sensor_limit, sensor_limit))
+  counts = angle * counts_per_radian
+  if counts.to_int(-sensor_limit, sensor_limit) is some(reading) { return Reading(reading) }
+  if counts.is_nan() { panic("an angle is a number") }
+  if counts > 0.0 { sensor_limit } else { -sensor_limit }
 }

@@ -5,43 +5,56 @@
 must only panic explicitly
 
 import ./hardware { Arms, Command, Commands, joint_count, motor_limit, sensor_limit, stroke_ticks }
+import ./tuning { Gain, Smoothing, Tuning }
 
 // An angle for each joint at each tick of the stroke.
 pub type Table = List<Commands> where it.size == stroke_ticks
 
-// The tuning. Each attempt adds a sixth of its error, so the scrawl is seen to fade.
-const gain_divisor = 6
-
-// The arms answer a command late, so each command learns from the error 48 ms after it. With much
-// less lead they ring louder at each attempt, and with much more they grow a fast tremor.
-const lead_ticks = 240
-
-// The time constant for smoothing the error, which keeps the sensors' noise out of the table.
-const error_smoothing_ticks = 64
-
-// The table is smoothed too, very lightly. No one lead suits every frequency, so without this the
-// tremors that the arms can hardly follow would build up over thousands of attempts.
+// Whatever the tuning, the table is smoothed very lightly. No one lead suits every frequency, so
+// without this the tremors that the arms can hardly follow would build up over thousands of
+// attempts.
 const table_smoothing_ticks = 2
 
 const max_error = motor_limit + sensor_limit
+const max_wanted = motor_limit + 2 * max_error
+
+type Within<limit> = i32 where -limit <= it <= limit
 
 // How far a sensor fell short of the goal.
-type Error = i32 where -max_error <= it <= max_error
+type Error = Within<max_error>
 type Errors = List<[Error; joint_count]> where it.size == stroke_ticks
 
+// The corrected commands, before they're brought within the motors' limits.
+type Wanted = List<[Within<max_wanted>; joint_count]> where it.size == stroke_ticks
+
 // The goal is what the sensors should read, and the table is what the motors are told.
-pub type Firmware { pub readonly goal: Table, pub readonly table: Table, errors: Errors }
+pub type Firmware {
+  pub readonly goal: Table,
+  pub readonly table: Table,
+  errors: Errors,
+  wanted: Wanted,
+}
 
 // The first table is the goal itself, which would be right if the arms were rigid.
 pub fn Firmware.new(goal: Table) -> Firmware {
-  Firmware { goal, table: goal, errors: List.filled(stroke_ticks, [0; joint_count]) }
+  Firmware {
+    goal,
+    table: goal,
+    errors: List.filled(stroke_ticks, [0; joint_count]),
+    wanted: List.filled(stroke_ticks, [0; joint_count]),
+  }
 }
 
 pub fn Firmware.load(edit self, take table: Table) { @table = table }
 
 // Whether it's just as if it had been given this goal, and had then loaded its table.
 pub spec fn Firmware.has_only_its_table(self, goal: Table) -> Bool {
-  self == Firmware { goal, table: @table, errors: List.filled(stroke_ticks, [0; joint_count]) }
+  self == Firmware {
+    goal,
+    table: @table,
+    errors: List.filled(stroke_ticks, [0; joint_count]),
+    wanted: List.filled(stroke_ticks, [0; joint_count]),
+  }
 }
 
 // Plays the table with no feedback, and records how far each joint strayed.
@@ -61,27 +74,37 @@ pub fn Firmware.play(edit self) uses Arms {
   }
 }
 
-// Corrects the table by the errors of the stroke just played, and uses those up as scratch space.
-// It wipes that afterward, so that the table is all that the firmware remembers.
-pub fn Firmware.learn(edit self) uses nothing {
+// Corrects the table by the errors of the stroke just played. It wipes those and its scratch space
+// afterward, so that the table is all that the firmware remembers.
+pub fn Firmware.learn(edit self, tuning: Tuning) uses nothing {
   claim @has_only_its_table(old @goal)
   claim never allocates
   claim never panics
 
-  smooth<error_smoothing_ticks>(edit @errors)
+  // These do the same, but the first is compiled to divide by constants, which is much quicker.
+  if tuning == Tuning {} { @correct(Tuning {}) } else { @correct(tuning) }
+  @errors.fill([0; joint_count])
+  @wanted.fill([0; joint_count])
+}
+
+inline fn Firmware.correct(edit self, tuning: Tuning) {
+  smooth<max_error>(edit @errors, tuning.smoothing)
   for tick in 0..stroke_ticks {
-    ahead = @errors[min(tick + lead_ticks, stroke_ticks - 1)]
+    ahead = @errors[min(tick + tuning.lead, stroke_ticks - 1)]
     for joint in 0..joint_count {
-      @errors[tick][joint] = @table[tick][joint] + ahead[joint] / gain_divisor
+      @wanted[tick][joint] = @table[tick][joint] + share_of(ahead[joint], tuning.gain)
     }
   }
 
-  smooth<table_smoothing_ticks>(edit @errors)
+  smooth<max_wanted>(edit @wanted, table_smoothing_ticks)
   for tick in 0..stroke_ticks {
-    for joint in 0..joint_count { @table[tick][joint] = within_limits(@errors[tick][joint]) }
+    for joint in 0..joint_count { @table[tick][joint] = within_limits(@wanted[tick][joint]) }
   }
+}
 
-  @errors.fill([0; joint_count])
+// This rounds toward zero.
+fn share_of(error: Error, gain: Gain) -> Within<2 * max_error> {
+  Within<2 * max_error>(Int(error) * gain.numerator / gain.denominator)
 }
 
 // It's the stored command that saturates, so an error that a motor can't cure doesn't wind up.
@@ -93,11 +116,15 @@ fn within_limits(wanted: i32) -> Command {
 
 // A low-pass filter with a time constant of n ticks. It runs forward and then backward, so that
 // the two delays cancel.
-fn smooth<n>(edit signal: [[Error; joint_count]]) {
+inline fn smooth<limit>(edit signal: [[Within<limit>; joint_count]], n: Smoothing) {
   require not signal.is_empty()
 
   first = signal[0]
-  var filters = [LowPass<n>(first[0]), LowPass<n>(first[1]), LowPass<n>(first[2])]
+  var filters = [
+    LowPass<limit>(n, first[0]),
+    LowPass<limit>(n, first[1]),
+    LowPass<limit>(n, first[2]),
+  ]
   for tick in 0..signal.size {
     for joint in 0..joint_count {
       signal[tick][joint] = filters[joint].next(signal[tick][joint])
@@ -112,11 +139,13 @@ fn smooth<n>(edit signal: [[Error; joint_count]]) {
 }
 
 // Keeping n times the output carries each remainder forward, so small inputs aren't rounded away.
-type LowPass<n> { total: Int } where -n * max_error <= total <= n * max_error
+type LowPass<limit> { n: Smoothing, total: Int } where -n * limit <= total <= n * limit
 
-fn LowPass.new<n>(level: Error) -> LowPass<n> { LowPass { total: n * Int(level) } }
+fn LowPass.new<limit>(n: Smoothing, level: Within<limit>) -> LowPass<limit> {
+  LowPass { n, total: n * Int(level) }
+}
 
-fn LowPass.next<n>(edit self, input: Error) -> Error {
-  @total += input - @total / n
-  Error(@total / n)
+fn LowPass.next<limit>(edit self, input: Within<limit>) -> Within<limit> {
+  @total += input - @total / @n
+  Within<limit>(@total / @n)
 }

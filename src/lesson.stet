@@ -8,6 +8,7 @@ import ./hardware { Arms, Command, Commands, counts_per_radian, stroke_ticks }
 import ./linkage
 import ./pen { Pen }
 import ./table_file { Progress }
+import ./tuning { Tuning }
 
 // Where the pen went, and how many millimeters that was from where it should have been. Moments
 // when the copybook's pen is lifted aren't marked.
@@ -17,6 +18,7 @@ pub data Attempt { path: List<Pen>, rms_error: F64, worst_error: F64 }
 pub type Lesson {
   seed: u64,
   flaws: Flaws,
+  tuning: Tuning = Tuning {},
   model: List<Pen>,
   firmware: Firmware,
   pub readonly history: List<u32> = [],
@@ -76,7 +78,10 @@ fn to_command(angle: F64) -> Command {
 pub fn Lesson.attempt(edit self) -> Attempt uses nothing {
   // The pen's true place, and the marks that this attempt or any other got, change nothing in the
   // firmware. It plays once on the simulated arms and learns once, whatever they are.
-  claim identical(@firmware, left_alone(old @firmware, old @flaws, old @seed, old @history.size))
+  claim identical(
+    @firmware,
+    left_alone(old @firmware, old @flaws, old @tuning, old @seed, old @history.size),
+  )
 
   // All that changes is what a table file holds.
   claim identical(self, Lesson { ..old self, firmware: @firmware, history: @history })
@@ -85,7 +90,7 @@ pub fn Lesson.attempt(edit self) -> Attempt uses nothing {
 
   var machine = Automaton(@flaws, random.stream(@seed, @history.size))
   stroke(edit @firmware, edit machine)
-  @firmware.learn()
+  @firmware.learn(@tuning)
   marked = mark(machine.into_path(), @model)
   @history.push(to_micrometers(marked.rms_error))
   marked
@@ -117,12 +122,18 @@ fn mark(take path: List<Pen>, model: [Pen]) -> Attempt {
 }
 
 // Only a claim calls this. It's what the firmware becomes in an attempt that nobody watches.
-fn left_alone(firmware: Firmware, flaws: Flaws, seed: u64, earlier_attempts: Size) -> Firmware {
+fn left_alone(
+  firmware: Firmware,
+  flaws: Flaws,
+  tuning: Tuning,
+  seed: u64,
+  earlier_attempts: Size,
+) -> Firmware {
   claim never uses Automaton.into_path
 
   var alone = copy firmware, machine = Automaton(flaws, random.stream(seed, earlier_attempts))
   with Arms = edit machine { alone.play() }
-  alone.learn()
+  alone.learn(tuning)
   alone
 }
 

@@ -61,7 +61,7 @@ fn tremor_left(hertz: F64) -> List<F64> {
   var machine = Automaton(Flaws { slack: 0.0, noise: 0.0 }, random.new(1))
   firmware.load(tremor)
   stroke(edit firmware, edit machine)
-  firmware.learn()
+  firmware.learn(Tuning {})
   List.filled_by(joint_count, at => size_of_tremor(firmware.table, at) / size_of_tremor(tremor, at))
 }
 
