@@ -5,16 +5,13 @@ import ./hardware { counts_per_radian, joint_count, sensor_limit, stroke_ticks }
 import ./joint { Joint }
 import ./linkage
 import ./pen { Pen }
+import ./settings { Flaws }
 
 // The pen's place is noted once in this many ticks, in which it moves about a millimeter at most.
 pub const ticks_per_sample = 10
 
 // The joints ring at about the pace of the writing, and out of step, which makes the scrawl.
 const ringing_hertz = [4.8, 4.2, 5.2]
-
-// The slack to either side, and the noise's standard deviation, in radians. A hundredth of a radian
-// moves the pen by about a millimeter.
-pub data Flaws { slack: F64 = 0.02, noise: F64 = 0.003 }
 
 // A sensor's noise wanders, and forgets this share of itself at each tick. Noise that was new at
 // every tick would all but vanish in the firmware's smoothing.
@@ -35,13 +32,13 @@ pub type Automaton {
 // Returns a machine at rest, with each arm somewhere in its slack.
 pub fn Automaton.new(flaws: Flaws, take rng: Rng) -> Automaton {
   joints = [
-    resting_joint(ringing_hertz[0], flaws.slack, edit rng),
-    resting_joint(ringing_hertz[1], flaws.slack, edit rng),
-    resting_joint(ringing_hertz[2], flaws.slack, edit rng),
+    resting_joint(ringing_hertz[0], F64(flaws.slack), edit rng),
+    resting_joint(ringing_hertz[1], F64(flaws.slack), edit rng),
+    resting_joint(ringing_hertz[2], F64(flaws.slack), edit rng),
   ]
 
   path = List.filled(stroke_ticks / ticks_per_sample, Pen {})
-  Automaton { joints, noise: flaws.noise, rng, path }
+  Automaton { joints, noise: F64(flaws.noise), rng, path }
 }
 
 fn resting_joint(hertz: F64, slack: F64, edit rng: Rng) -> Joint {

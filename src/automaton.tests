@@ -23,8 +23,12 @@ test "noise is slight and unbiased, and is in the sensors and not the pen" {
   expect machine.path.all(at => at.distance_to(Pen {}) < 1e-9)
 }
 
-test "shaking the arms as hard as the motors can breaks nothing" (half_period: u16, seed: u64) {
-  var machine = Automaton(Flaws {}, random.new(seed))
+test "shaking the arms as hard as the motors can breaks nothing" (
+  half_period: u16,
+  seed: u64,
+  flaws: Flaws,
+) {
+  var machine = Automaton(flaws, random.new(seed))
   with Arms = edit machine {
     for tick in 0..5000 {
       command: Command = if tick / (Int(half_period) + 1) % 2 == 0 {
@@ -40,8 +44,8 @@ test "shaking the arms as hard as the motors can breaks nothing" (half_period: u
   expect machine.path.all(at => at.x.is_finite() and at.y.is_finite())
 }
 
-test "the worst noise at an end stop is within the sensor's range" {
-  worst = linkage.end_stop + Flaws {}.noise * noise_kick / noise_decay
+test "the worst default noise at an end stop is within the sensor's range" {
+  worst = linkage.end_stop + F64(Flaws {}.noise) * noise_kick / noise_decay
   expect worst * counts_per_radian < F64(sensor_limit)
 }
 

@@ -1,14 +1,14 @@
 // Puts the firmware in the automaton, and marks each attempt against the copybook.
 import crc
 import random
-import ./automaton { Automaton, Flaws, ticks_per_sample }
+import ./automaton { Automaton, ticks_per_sample }
 import ./copybook
 import ./firmware { Firmware, Table }
 import ./hardware { Arms, Command, Commands, counts_per_radian, stroke_ticks }
 import ./linkage
 import ./pen { Pen }
+import ./settings { Settings }
 import ./table_file { Progress }
-import ./tuning { Tuning }
 
 // Where the pen went, and how many millimeters that was from where it should have been. Moments
 // when the copybook's pen is lifted aren't marked.
@@ -17,22 +17,22 @@ pub data Attempt { path: List<Pen>, rms_error: F64, worst_error: F64 }
 // The history has each attempt's rms error, in micrometers.
 pub type Lesson {
   seed: u64,
-  flaws: Flaws,
-  tuning: Tuning = Tuning {},
+  pub readonly settings: Settings,
   model: List<Pen>,
   firmware: Firmware,
   pub readonly history: List<u32> = [],
 }
 
-pub fn Lesson.new(seed: u64, flaws: Flaws = Flaws {}) -> Lesson {
+pub fn Lesson.new(seed: u64, settings: Settings = Settings {}) -> Lesson {
   model = copybook.motion(stroke_ticks)
   goal: Table = model.map(commands_for)
-  Lesson { seed, flaws, model, firmware: Firmware(goal) }
+  Lesson { seed, settings, model, firmware: Firmware(goal) }
 }
 
 // A table suits only the automaton that learned it, so its file says which that was. This is a
 // checksum of a short lesson, worked out as the program is built, so it changes by itself with the
-// physics, the noise, the lettering, the tuning or the marking, if the change shows that early.
+// physics, the noise, the lettering, the learning or the marking, if the change shows that early
+// with the default settings.
 const fingerprint: u32 = checksum_after(2)
 
 fn checksum_after(attempts: Size) -> u32 {
@@ -53,14 +53,20 @@ pub fn Lesson.resume(take progress: Progress) -> Lesson fails OtherAutomaton {
   claim if succeeds { result.progress() == old progress }
 
   if progress.fingerprint != fingerprint { fail OtherAutomaton {} }
-  var lesson = Lesson(progress.seed)
+  var lesson = Lesson(progress.seed, progress.settings)
   lesson.history = take progress.history
   lesson.firmware.load(take progress.table)
   lesson
 }
 
 pub fn Lesson.progress(self) -> Progress {
-  Progress { seed: @seed, history: @history, table: @firmware.table, fingerprint }
+  Progress {
+    seed: @seed,
+    history: @history,
+    table: @firmware.table,
+    fingerprint,
+    settings: @settings,
+  }
 }
 
 fn commands_for(at: Pen) -> Commands {
@@ -78,19 +84,16 @@ fn to_command(angle: F64) -> Command {
 pub fn Lesson.attempt(edit self) -> Attempt uses nothing {
   // The pen's true place, and the marks that this attempt or any other got, change nothing in the
   // firmware. It plays once on the simulated arms and learns once, whatever they are.
-  claim identical(
-    @firmware,
-    left_alone(old @firmware, old @flaws, old @tuning, old @seed, old @history.size),
-  )
+  claim identical(@firmware, left_alone(old @firmware, old @settings, old @seed, old @history.size))
 
   // All that changes is what a table file holds.
   claim identical(self, Lesson { ..old self, firmware: @firmware, history: @history })
   claim @firmware.has_only_its_table(old @firmware.goal)
   claim @history.size == old @history.size + 1 and (old @history).is_prefix_of(@history)
 
-  var machine = Automaton(@flaws, random.stream(@seed, @history.size))
+  var machine = Automaton(@settings.flaws, random.stream(@seed, @history.size))
   stroke(edit @firmware, edit machine)
-  @firmware.learn(@tuning)
+  @firmware.learn(@settings.tuning)
   marked = mark(machine.into_path(), @model)
   @history.push(to_micrometers(marked.rms_error))
   marked
@@ -124,26 +127,26 @@ fn mark(take path: List<Pen>, model: [Pen]) -> Attempt {
 // Only a claim calls this. It's what the firmware becomes in an attempt that nobody watches.
 fn left_alone(
   firmware: Firmware,
-  flaws: Flaws,
-  tuning: Tuning,
+  settings: Settings,
   seed: u64,
   earlier_attempts: Size,
 ) -> Firmware {
   claim never uses Automaton.into_path
 
-  var alone = copy firmware, machine = Automaton(flaws, random.stream(seed, earlier_attempts))
+  var alone = copy firmware
+  var machine = Automaton(settings.flaws, random.stream(seed, earlier_attempts))
   with Arms = edit machine { alone.play() }
-  alone.learn(tuning)
+  alone.learn(settings.tuning)
   alone
 }
 
-// Nothing calls this, which is a rule to be proved. After any number of attempts, saving a lesson
-// and resuming it gives the same lesson in every field. An attempt has nothing else to go by, so
-// the two go on alike.
-pub fn resumes_exactly(seed: u64, attempts: Size) -> ProofOnly<Bool> {
+// Nothing calls this, which is a rule to be proved. With any settings, and after any number of
+// attempts, saving a lesson and resuming it gives the same lesson in every field. An attempt has
+// nothing else to go by, so the two go on alike.
+pub fn resumes_exactly(seed: u64, settings: Settings, attempts: Size) -> ProofOnly<Bool> {
   claim succeeds and result
 
-  var lesson = Lesson(seed)
+  var lesson = Lesson(seed, settings)
   spec first = lesson
   for _ in 0..attempts {
     invariant identical(lesson, Lesson {

@@ -1,5 +1,7 @@
 import math { tau }
 import ./hardware { joint_count, ticks_per_second }
+import ./settings { Flaws }
+import ./tuning { Gain, Tuning }
 
 test "an attempt is marked only where the copybook's pen is down" {
   down = Pen { depth: 1.0 }
@@ -14,7 +16,7 @@ test "the first attempt is a scrawl" {
 }
 
 fn errors_of(seed: u64, flaws: Flaws, attempts: Size) -> List<F64> {
-  var lesson = Lesson(seed, flaws)
+  var lesson = Lesson(seed, Settings { flaws })
   List.filled_by(attempts, _ => lesson.attempt().rms_error)
 }
 
@@ -89,4 +91,28 @@ test "a seed repeats its lesson, and another seed doesn't" {
 test "lessons go as they did when this fingerprint was new" {
   set_time_limit(120s)
   expect (fingerprint, checksum_after(300)) == (1_968_152_493, 960_295_395)
+}
+
+test "with any settings, a lesson that's saved and resumed goes on just as it would have" (
+  seed: u64,
+  settings: Settings,
+) {
+  var lesson = Lesson(seed, settings)
+  _ = lesson.attempt()
+  var resumed = Lesson.resume(table_file.decode(table_file.encode(lesson.progress())))
+  expect resumed.attempt() == lesson.attempt() and resumed.progress() == lesson.progress()
+}
+
+test "the most unstable lessons play on, with the motors at their limits" {
+  set_time_limit(120s)
+  tuning = Tuning {
+    gain: Gain { numerator: 2, denominator: 1 },
+    lead: each(0, 1000),
+    smoothing: each(1, 500),
+  }
+
+  flaws = each(Flaws { slack: 0.0, noise: 0.0 }, Flaws { slack: 0.1, noise: 0.05 })
+  var lesson = Lesson(1, Settings { tuning, flaws })
+  for _ in 0..20 { expect lesson.attempt().worst_error < 1000.0 }
+  expect lesson.firmware.table.any(commands => commands.has(1_000_000) or commands.has(-1_000_000))
 }

@@ -108,11 +108,37 @@ test "the wildest table that loads can be played, shown and saved" with scenario
 }
 
 // A round trip alone would miss a change to the format, which would lose everyone's saved tables.
-test "a table is saved just as the version that began this format saved it" with scenarios {
+test "a table is saved just as the version that began to save settings saved it" with scenarios {
   with_tool(() => {
     _ = run_command("-n 2 --seed 9 --save t")
     file = saved("t")
+    expect file.size == 690_864 and file.le32(file.size - 4) == 0xe87e_59e0
+  })
+}
+
+// What was saved in the current format before there were settings.
+data SecondProgress is Bytes { seed: u64, history: List<u32>, table: Table, fingerprint: u32 }
+
+fn without_settings(progress: Progress) -> List<u8> {
+  Progress { seed, history, table, fingerprint, .. } = progress
+  contents = bytes.encode(SecondProgress { seed, history, table, fingerprint })
+  var file = concat(["copperplate table 2\n", u64(contents.size + 32).le_bytes(), contents])
+  file.put_le32(crc.crc32(0, file))
+  file
+}
+
+test "a table from before there were settings still resumes exactly" with scenarios {
+  with_tool(() => {
+    first = run_command("-n 2 --seed 9 --save t")
+    file = without_settings(table_file.decode(saved("t")))
+
+    // The size and the checksum of the file that that version really wrote for this lesson.
     expect file.size == 690_828 and file.le32(file.size - 4) == 0xea57_5b0e
+
+    write_file("old", file)
+    rest = run_command("-n 2 --load old --save old")
+    expect first.stdout + rest.stdout == run_command("-n 4 --seed 9 --save whole").stdout
+    expect saved("old") == saved("whole")
   })
 }
 

@@ -13,6 +13,7 @@ import bytes { Bytes }
 import crc
 import ./firmware { Table }
 import ./hardware { stroke_ticks }
+import ./settings { Settings }
 
 const signature = "copperplate table 2\n"
 const first_signature = "copperplate table\n"
@@ -34,6 +35,9 @@ pub data Progress {
 
   // Says which automaton learned the table. A file that has none is from the first one.
   fingerprint: u32 = 1_968_152_493,
+
+  // A file that has none is from before they could be chosen.
+  settings: Settings = Settings {},
 }
 
 Progress is Bytes { is_saved = true }

@@ -99,3 +99,65 @@ test "a good checksum doesn't let in a bad table" {
 }
 
 test "nor does it let in junk" (junk: List<u8>) { expect decode(seal(junk)) fails :bad_contents }
+
+test "any settings reload exactly" (settings: Settings) {
+  progress = Progress { ..progress_with(1, [], [0, 0, 0]), settings }
+  expect decode(encode(progress)) == progress
+}
+
+// The same fields as Settings, with none of its rules. A decimal is saved as its millionths.
+data ForgedGain { numerator: Int = 1, denominator: Int = 6 }
+data ForgedTuning { gain: ForgedGain = ForgedGain {}, lead: Int = 240, smoothing: Int = 64 }
+data ForgedFlaws { slack: Int = 20_000, noise: Int = 3000 }
+data ForgedSettings { tuning: ForgedTuning, flaws: ForgedFlaws }
+
+data ForgedProgress is Bytes {
+  seed: u64,
+  history: List<u32>,
+  table: Table,
+  settings: ForgedSettings,
+}
+
+fn forged_with(
+  tuning: ForgedTuning = ForgedTuning {},
+  flaws: ForgedFlaws = ForgedFlaws {},
+) -> List<u8> {
+  table: Table = List.filled(stroke_ticks, [0; 3])
+  settings = ForgedSettings { tuning, flaws }
+  seal(bytes.encode(ForgedProgress { seed: 1, history: [], table, settings }))
+}
+
+test "a good checksum doesn't let in a setting that isn't allowed" {
+  expect decode(forged_with()).settings == Settings {}
+  for (numerator, denominator) in [
+    (-1, 6),
+    (1, 0),
+    (0, 0),
+    (1, -6),
+    (3, 1),
+    (1, 1001),
+    (1001, 999),
+    (2, 4),
+    (0, 2),
+  ] {
+    expect decode(forged_with(ForgedTuning {
+      gain: ForgedGain { numerator, denominator },
+    })) fails :bad_contents
+  }
+
+  for lead in [-1, 1001] {
+    expect decode(forged_with(ForgedTuning { lead })) fails :bad_contents
+  }
+
+  for smoothing in [0, 501] {
+    expect decode(forged_with(ForgedTuning { smoothing })) fails :bad_contents
+  }
+
+  for slack in [-1, 100_001] {
+    expect decode(forged_with(flaws: ForgedFlaws { slack })) fails :bad_contents
+  }
+
+  for noise in [-1, 50_001] {
+    expect decode(forged_with(flaws: ForgedFlaws { noise })) fails :bad_contents
+  }
+}
