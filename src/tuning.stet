@@ -10,6 +10,19 @@ pub data Gain { numerator: Numerator, denominator: Denominator }
 type Numerator = Int where 0 <= it <= 2000
 type Denominator = Int where 1 <= it <= 1000
 
+// These return none for what isn't a gain.
+pub fn Gain.of_fraction(numerator: Int, denominator: Int) -> Gain? {
+  if numerator > 1000 { none } else { reduced(numerator, try Denominator.of(denominator)) }
+}
+
+pub fn Gain.of_thousandths(thousandths: Int) -> Gain? { reduced(thousandths, 1000) }
+
+fn reduced(numerator: Int, denominator: Denominator) -> Gain? {
+  if not 0 <= numerator <= 2 * denominator { return none }
+  common = numerator.gcd(denominator)
+  Gain { numerator: numerator / common, denominator: denominator / common }
+}
+
 // These are in ticks: up to 200 ms, and from no smoothing to 100 ms.
 pub type Lead = Int where 0 <= it <= 1000
 pub type Smoothing = Int where 1 <= it <= 500
