@@ -8,6 +8,8 @@ import ./automaton
 import ./display { Window }
 import ./lesson { Lesson, OtherAutomaton }
 import ./save_path
+import ./setting_text
+import ./settings { Choices, Noise, Settings, Slack }
 import ./table_file { Damage, Progress }
 
 type Count = Int where it >= 1, "must be at least 1"
@@ -29,13 +31,69 @@ data Options {
   pause: Duration = 100ms,  // how long to show each attempt; 0s turns pauses off
   load: cli.File?,          // resume the lesson in this table file
   save: cli.File?,          // save the table to this file when the lesson stops
+
+  gain: Text?,       // the share of the error that's added (1/6 by default, or the lesson's)
+  lead: Text?,       // how far ahead that error is taken (48ms by default, or the lesson's)
+  smoothing: Text?,  // the time constant for smoothing it (12.8ms by default, or the lesson's)
+  slack: Text?,      // each gear's slack to either side (0.02 by default, or the lesson's)
+  noise: Text?,      // each sensor's standard deviation (0.003 by default, or the lesson's)
 }
 
 Options is cli.Cli {
   attempts as "-n --attempts N", seed as "--seed N", pause as "--pause TIME"
+  gain as "--gain SHARE", lead as "--lead TIME", smoothing as "--smoothing TIME"
+  slack as "--slack RADIANS", noise as "--noise RADIANS"
 }
 
-type OtherSeed { saved: u64 }
+// The settings are read here, so that any wrong one gets a line that says all that's allowed.
+fn Options.choices(self) -> Choices fails cli.Error {
+  Choices {
+    gain: choice(
+      @gain,
+      setting_text.read_gain,
+      "--gain must be 0 to 2, with up to three places or as a fraction of whole numbers up to 1000",
+    ),
+    lead: choice(
+      @lead,
+      setting_text.read_lead,
+      "--lead must be 0s to 200ms, in whole ticks of 0.2ms",
+    ),
+    smoothing: choice(
+      @smoothing,
+      setting_text.read_smoothing,
+      "--smoothing must be 0.2ms to 100ms, in whole ticks of 0.2ms",
+    ),
+    slack: choice(
+      @slack,
+      setting_text.read_slack,
+      "--slack must be 0 to 0.1, with up to six places",
+    ),
+    noise: choice(
+      @noise,
+      setting_text.read_noise,
+      "--noise must be 0 to 0.05, with up to six places",
+    ),
+  }
+}
+
+fn choice<T>(given: Text?, read: fn(Str) -> T?, rule: LogLine) -> T? fails cli.Error {
+  value = read(try given) else fail cli.invalid("copperplate", rule)
+  value
+}
+
+// What belongs to the machine can't change when a lesson is resumed. Each case has the table's
+// value.
+type OtherMachine = seed(u64) | slack(Slack) | noise(Noise)
+
+OtherMachine is Shown {
+  fn text(self) -> LogLine {
+    match self {
+      :seed(saved) => "that lesson's seed is {saved}"
+      :slack(saved) => "that lesson's slack is {setting_text.of_radians(saved)}"
+      :noise(saved) => "that lesson's noise is {setting_text.of_radians(saved)}"
+    }
+  }
+}
 
 // Some other file may be huge or endless, and so may a damaged table, so this reads in pieces that
 // double, and stops once it has seen enough to refuse the file.
@@ -61,25 +119,50 @@ fn read_table(file: Path) -> Progress fails io.Error | Damage {
   table_file.decode(reader.buffered())
 }
 
-fn load(file: Path, seed: u64?) -> Lesson {
-  progress = read_table(file)
-  if seed is some(given) and given != progress.seed { fail OtherSeed { saved: progress.seed } }
+fn load(file: Path, seed: u64?, choices: Choices) -> Lesson {
+  var progress = read_table(file)
+  if seed is some(given) and given != progress.seed { fail OtherMachine.seed(progress.seed) }
+  flaws = progress.settings.flaws
+  if choices.slack is some(given) and given != flaws.slack { fail OtherMachine.slack(flaws.slack) }
+  if choices.noise is some(given) and given != flaws.noise { fail OtherMachine.noise(flaws.noise) }
+  progress.settings = progress.settings.changed_by(choices)
   Lesson.resume(progress)
 }
 
-fn start(options: Options) -> Lesson {
+// Each setting is the one that was chosen, or if none was, the one from before.
+spec fn follows(now: Settings, choices: Choices, before: Settings) -> Bool {
+  now.tuning.gain == (choices.gain else before.tuning.gain)
+    and now.tuning.lead == (choices.lead else before.tuning.lead)
+    and now.tuning.smoothing == (choices.smoothing else before.tuning.smoothing)
+    and now.flaws.slack == (choices.slack else before.flaws.slack)
+    and now.flaws.noise == (choices.noise else before.flaws.noise)
+}
+
+fn start(options: Options, choices: Choices) -> Lesson {
   // A lesson that's loaded is the one in the file, so a file that can't be decoded starts none.
   claim never uses files except [files.read]
   claim every contents: List<u8> {
     if succeeds and options.load is some(file) and io.holds(file.path().display(), contents) {
-      identical(result, Lesson.resume(table_file.decode(contents)))
+      saved = table_file.decode(contents)
+      identical(result, Lesson.resume(Progress { ..saved, settings: result.settings }))
     }
   }
 
-  // It has the seed that was asked for, and one that isn't loaded starts from the beginning.
+  // It keeps each setting that wasn't given again, and its machine is the same whatever was given.
+  claim every contents: List<u8> {
+    if succeeds and options.load is some(file) and io.holds(file.path().display(), contents) {
+      saved = table_file.decode(contents).settings
+      follows(result.settings, choices, saved) and result.settings.flaws == saved.flaws
+    }
+  }
+
+  // It has the seed that was asked for. One that isn't loaded starts from the beginning, with the
+  // default for each setting that wasn't given.
   claim if succeeds and options.seed is some(given) { result.progress().seed == given }
   claim if options.load is none {
-    succeeds and identical(result, Lesson(options.seed else default_seed))
+    succeeds
+      and identical(result, Lesson(options.seed else default_seed, result.settings))
+      and follows(result.settings, choices, Settings {})
   }
 
   // A table is refused only for a reason that's true of it.
@@ -89,14 +172,21 @@ fn start(options: Options) -> Lesson {
         table_file.decode(contents) fails _
       } else if fails OtherAutomaton(_) {
         Lesson.resume(table_file.decode(contents)) fails _
-      } else if fails OtherSeed(_) {
-        options.seed is some(given) and given != table_file.decode(contents).seed
+      } else if fails OtherMachine(other) {
+        saved = table_file.decode(contents)
+        match other {
+          :seed(seed) => seed == saved.seed and options.seed is some(given) and given != seed
+          :slack(slack) =>
+            slack == saved.settings.flaws.slack and choices.slack is some(given) and given != slack
+          :noise(noise) =>
+            noise == saved.settings.flaws.noise and choices.noise is some(given) and given != noise
+        }
       }
     }
   }
 
-  file = options.load else return Lesson(options.seed else default_seed)
-  load(file.path(), options.seed)
+  if options.load is some(file) { return load(file.path(), options.seed, choices) }
+  Lesson(options.seed else default_seed, Settings {}.changed_by(choices))
 }
 
 fn save(file: Path, practice: Lesson) {
@@ -149,10 +239,10 @@ spec fn is_untouched(practice: Lesson) -> Bool {
   }
 }
 
-fn run(options: Options) -> u8 {
+fn run(options: Options, choices: Choices) -> u8 {
   // Only attempts change the lesson, so it can't be steered by its marks, as by undoing a bad one.
   claim start.calls.size == 1
-  claim before start(given) { given == options }
+  claim before start(given, chosen) { given == options and chosen == choices }
   claim before Lesson.attempt(practice) { is_untouched(practice) }
 
   // What's saved is that lesson. If none could start, as with a damaged table, nothing is saved.
@@ -182,7 +272,7 @@ fn run(options: Options) -> u8 {
   claim before save(_, _) { teach returned _ or teach failed _ }
   claim before Lesson.attempt(_) { save never called }
 
-  var practice = start(options) catch e {
+  var practice = start(options, choices) catch e {
     return match e {
       io.Error(error) => io.report(1, "copperplate: can't load {error}")
       Damage(damage) => io.report(1, "copperplate: refused the table: {damage.message}")
@@ -190,7 +280,7 @@ fn run(options: Options) -> u8 {
         1,
         "copperplate: refused the table: it's from a version whose automaton is different",
       )
-      OtherSeed(other) => io.report(2, "copperplate: that lesson's seed is {other.saved}")
+      OtherMachine(other) => io.report(2, "copperplate: {other}")
     }
   }
 
@@ -218,7 +308,8 @@ fn run(options: Options) -> u8 {
 
 fn main() -> u8 {
   options = cli.read<Options>("copperplate") catch e { return cli.report(e) }
-  (exit_code, received) = sockets.until_signal([:int, :term, :hup], 5s, () => run(options))
+  choices = options.choices() catch e { return cli.report(e) }
+  (exit_code, received) = sockets.until_signal([:int, :term, :hup], 5s, () => run(options, choices))
   if received is some(signal) { Signals.exit_with_signal(signal) }
   exit_code
 }

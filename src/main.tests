@@ -7,6 +7,8 @@ import server/scenarios { main_host }
 import server/scenarios { check_all_or_nothing, check_concurrent, read_file_bytes, write_file }
 import ./firmware { Table }
 import ./hardware { Command, motor_limit, stroke_ticks }
+import ./settings { Flaws }
+import ./tuning { Gain, Tuning }
 
 fn with_tool(scene: fn()) { scenarios.run(main, autostart: false, scene) }
 
@@ -45,7 +47,7 @@ test "it pauses between attempts, unless pauses are off" with scenarios {
 
 test "a wrong option is refused" with scenarios {
   with_tool(() => {
-    result = run_command(each("-n 0", "-n many", "--seed -1", "--pause soon", "--gain 2"))
+    result = run_command(each("-n 0", "-n many", "--seed -1", "--pause soon", "--speed 2"))
     expect result.exit_code == 2 and result.stdout == "" and result.stderr != ""
   })
 }
@@ -392,5 +394,101 @@ test "a disk that fills meanwhile is reported when the lesson stops" with scenar
     expect process.wait_for_exit(1m) == 1 and process.stdout().count("Attempt") == 2
     expect process.stderr() == "copperplate: can't save \"t\": the disk is full\n"
     expect disk_contents() == before
+  })
+}
+
+test "a wrong setting is refused first, with a line that says what's allowed" with scenarios {
+  gain =
+    "--gain must be 0 to 2, with up to three places or as a fraction of whole numbers up to 1000"
+  lead = "--lead must be 0s to 200ms, in whole ticks of 0.2ms"
+  with_tool(() => {
+    for (given, rule) in [
+      ("--gain 2.001", gain),
+      ("--gain -1", gain),
+      ("--gain=", gain),
+      ("--lead 48.1ms", lead),
+      ("--lead soon", lead),
+      ("--smoothing 0s", "--smoothing must be 0.2ms to 100ms, in whole ticks of 0.2ms"),
+      ("--slack 0.11", "--slack must be 0 to 0.1, with up to six places"),
+      ("--noise 0.0000001", "--noise must be 0 to 0.05, with up to six places"),
+    ] {
+      expect_no_lesson("{given} --load missing --save nofolder/t", 2, "{rule} (see --help)")
+    }
+  })
+}
+
+test "--help gives each setting's default, and giving those changes nothing" with scenarios {
+  with_tool(() => {
+    help = run_command("--help").stdout.lines()
+    var defaults = ""
+    for name in ["--gain", "--lead", "--smoothing", "--slack", "--noise"] {
+      line = help.first_where(line => line.trim().starts_with(name)) else panic("it's in the help")
+      defaults.add(" {name} {line.cut('(').1?.cut_text(" by default").0 else "none"}")
+    }
+
+    expect defaults == " --gain 1/6 --lead 48ms --smoothing 12.8ms --slack 0.02 --noise 0.003"
+    expect run_command("-n 2 --save given{defaults}") == run_command("-n 2 --save plain")
+    expect saved("given") == saved("plain")
+  })
+}
+
+const tuned = "--seed 7 --gain 0.35 --lead 80ms --smoothing 4ms --slack 0.01 --noise 0.01"
+
+test "a lesson's settings travel with its table" with scenarios {
+  again = each("", " {tuned}", " --gain 7/20 --lead 0.08s --slack 0.010")
+  with_tool(() => {
+    whole = run_command("-n 3 {tuned} --save whole")
+    first = run_command("-n 1 {tuned} --save parts")
+    rest = run_command("-n 2 --load parts --save parts{again}")
+    expect whole.exit_code == 0 and first.stdout + rest.stdout == whole.stdout
+    expect saved("parts") == saved("whole")
+    expect table_file.decode(saved("whole")).settings == Settings {
+      tuning: Tuning { gain: Gain { numerator: 7, denominator: 20 }, lead: 400, smoothing: 20 },
+      flaws: Flaws { slack: 0.01, noise: 0.01 },
+    }
+  })
+}
+
+test "a new tuning first acts after the next attempt, and is the one saved" with scenarios {
+  with_tool(() => {
+    _ = run_command("-n 1 {tuned} --save t")
+    _ = run_command("-n 2 --load t --save kept")
+    kept = table_file.decode(saved("kept"))
+    tuning = kept.settings.tuning
+    for (option, expected) in [
+      ("--gain 1/6", Tuning { ..tuning, gain: Tuning {}.gain }),
+      ("--lead 0s", Tuning { ..tuning, lead: 0 }),
+      ("--smoothing 100ms", Tuning { ..tuning, smoothing: 500 }),
+    ] {
+      _ = run_command("-n 2 --load t --save changed {option}")
+      changed = table_file.decode(saved("changed"))
+      expect changed.settings == Settings { ..kept.settings, tuning: expected }
+      expect changed.history[..2] == kept.history[..2] and changed.history[2] != kept.history[2]
+    }
+  })
+}
+
+test "a lesson isn't resumed with another slack or noise" with scenarios {
+  with_tool(() => {
+    _ = run_command("-n 1 --slack 0.010 --noise 0 --save t")
+    expect_no_lesson("--load t --slack 0.02 --save t", 2, "that lesson's slack is 0.01")
+    expect_no_lesson("--load t --noise 0.003 --save nofolder/t", 2, "that lesson's noise is 0")
+    expect_no_lesson("--load t --noise 0.003 --slack 0 --seed 2", 2, "that lesson's seed is 1")
+  })
+}
+
+test "an older table in either format has the default settings, and can be retuned" with scenarios {
+  is_first_format = each(true, false)
+  with_tool(() => {
+    _ = run_command("-n 1 --save t")
+    progress = table_file.decode(saved("t"))
+    write_file(
+      "old",
+      if is_first_format { in_first_format(progress) } else { without_settings(progress) },
+    )
+    expect_no_lesson("--load old --slack 0", 2, "that lesson's slack is 0.02")
+    expect run_command("-n 2 --load old --gain 1 --noise 0.003 --save old")
+      == run_command("-n 2 --load t --gain 1 --save t")
+    expect saved("old") == saved("t")
   })
 }
