@@ -1,23 +1,33 @@
 // Plots each attempt's error on a log scale, so that both the fall and the floor can be seen.
 import ./canvas { Canvas, cell_height }
 
-// A decade apart, in millimeters.
-const labels = ["10", "1", "0.1", "0.01"]
-const top_micrometers = 10_000.0
+// The labels are a decade apart, in millimeters, and the first is at `top_micrometers`.
+data Scale { labels: [Str; label_count], top_micrometers: F64 }
+
+const usual_scale = Scale { labels: ["10", "1", "0.1", "0.01"], top_micrometers: 10_000.0 }
+const unstable_scale = Scale { labels: ["100", "10", "1", "0.1"], top_micrometers: 100_000.0 }
+const unstable_micrometers = 20_000
+const label_count = 4
 const label_columns = 4
 
 // The axis of attempts doubles from this whenever it's full.
 const first_span = 25
 
-pub const min_rows = labels.size + 2
+pub const min_rows = label_count + 2
 pub const min_columns = label_columns + 12
 
 // Returns at most `rows` lines. The errors are in micrometers.
 pub fn draw(errors: [u32], columns: Size, rows: Size) -> List<Text> {
   require columns >= min_columns, rows >= min_rows
 
-  decade_rows = (rows - 3) / (labels.size - 1)
-  var plot = Canvas(columns - label_columns - 1, decade_rows * (labels.size - 1) + 1)
+  scale = if errors.any(error => error > unstable_micrometers) {
+    unstable_scale
+  } else {
+    usual_scale
+  }
+
+  decade_rows = (rows - 3) / (label_count - 1)
+  var plot = Canvas(columns - label_columns - 1, decade_rows * (label_count - 1) + 1)
   var span = first_span
   while span < errors.size { span *= 2 }
 
@@ -25,7 +35,7 @@ pub fn draw(errors: [u32], columns: Size, rows: Size) -> List<Text> {
   var previous: Int? = none
   for x in 0..plot.width() {
     error = errors.get(x * (span - 1) / (plot.width() - 1)) else break
-    y = height_of(error, decade_rows, plot.height())
+    y = height_of(error, scale, decade_rows, plot.height())
     from = previous else y
     for between in min(from + 1, y)..=max(from - 1, y) { plot.dot(x, between) }
     previous = y
@@ -33,7 +43,7 @@ pub fn draw(errors: [u32], columns: Size, rows: Size) -> List<Text> {
 
   var lines = List.filled_by(plot.rows, row => {
     (label, axis) = if row % decade_rows == 0 {
-      (labels[row / decade_rows], "┤")
+      (scale.labels[row / decade_rows], "┤")
     } else {
       ("", "│")
     }
@@ -48,7 +58,7 @@ pub fn draw(errors: [u32], columns: Size, rows: Size) -> List<Text> {
 }
 
 // A label's value is in the middle of its row. An error that's off the scale is drawn at its edge.
-fn height_of(micrometers: u32, decade_rows: Int, height: Int) -> Int {
-  decades = (top_micrometers / F64(micrometers)).log10()
+fn height_of(micrometers: u32, scale: Scale, decade_rows: Int, height: Int) -> Int {
+  decades = (scale.top_micrometers / F64(micrometers)).log10()
   (decades * F64(decade_rows * cell_height) + F64(cell_height) / 2.0).to_int_clamped(0, height - 1)
 }

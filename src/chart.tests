@@ -24,3 +24,18 @@ test "any errors fit the space that's given" (errors: List<u32>, wider: u8, tall
   expect lines.size <= min_rows + Int(taller)
   expect lines.all(line => line.char_count() == min_columns + Int(wider))
 }
+
+fn labels_of(errors: [u32]) -> List<Text> {
+  draw(errors, 16, 6)[..4].map(line => line.cut_text("┤").0.trim())
+}
+
+test "the scale moves up a decade once any error has been over 20 mm" {
+  expect labels_of([20_000, 100]) == ["10", "1", "0.1", "0.01"]
+  expect labels_of([20_001, 100]) == ["100", "10", "1", "0.1"]
+
+  // This attempt falls between two columns of dots, so it counts though it isn't drawn.
+  var errors = List.filled(400, u32(1000))
+  errors[1] = 20_001
+  expect draw(errors, 16, 6)[..4]
+    == [" 100┤           ", "  10┤           ", "   1┤⠤⠤⠤⠤⠤⠤⠤⠤⠤⠤⠤", " 0.1┤           "]
+}
