@@ -4,6 +4,8 @@ import ./chart
 import ./lesson { Attempt }
 import ./page
 import ./pen { paper_height, paper_width }
+import ./setting_text
+import ./settings { Settings }
 
 // The size of a terminal, in characters.
 pub data Window { columns: Int = 80, rows: Int = 24 }
@@ -16,13 +18,16 @@ const min_paper_rows = figure_rows + chart.min_rows - 2
 // Returns lines that leave the window's last row and column free, so that it never scrolls or
 // wraps. A window that's too small for them gets their top left corner. `history` has each
 // attempt's error in micrometers, up to and including this one's.
-pub fn frame(attempt: Attempt, history: [u32], window: Window) -> List<Text> {
-  paper = framed_paper(attempt, window.columns - 1 - panel_columns, window.rows - 1)
+pub fn frame(attempt: Attempt, history: [u32], settings: Settings, window: Window) -> List<Text> {
+  footer: List<Text> = if settings == Settings {} { [] } else { [setting_text.line(settings)] }
+  paper = framed_paper(attempt, window.columns - 1 - panel_columns, window.rows - 1 - footer.size)
   panel = figures(attempt, history) + chart.draw(history, panel_columns, paper.size - figure_rows)
-  List.filled_by(min(paper.size, max(window.rows - 1, 1)), row => {
-    line = if row < panel.size { "{paper[row]}{panel[row]}" } else { paper[row] }
-    crop(line.trim_end(), max(window.columns - 1, 1))
+  picture = List.filled_by(paper.size, row => {
+    if row < panel.size { "{paper[row]}{panel[row]}" } else { paper[row] }
   })
+
+  (picture + footer).first_items(max(window.rows - 1, 1))
+    .map(line => crop(line.trim_end(), max(window.columns - 1, 1)))
 }
 
 // Draws the largest paper that fits in the space with its border, keeping its proportions.

@@ -215,9 +215,13 @@ fn terminal_window() -> Window? {
 fn show_next_attempt(edit practice: Lesson) {
   attempt = practice.attempt()
   if terminal_window() is some(window) {
-    io.write_stdout(display.redraw(display.frame(attempt, practice.history, window)))
+    io.write_stdout(
+      display.redraw(display.frame(attempt, practice.history, practice.settings, window))
+    )
   } else {
-    io.write_stdout(display.frame(attempt, practice.history, Window {}).join("\n") + "\n")
+    io.write_stdout(
+      display.frame(attempt, practice.history, practice.settings, Window {}).join("\n") + "\n"
+    )
   }
 }
 

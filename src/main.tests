@@ -492,3 +492,71 @@ test "an older table in either format has the default settings, and can be retun
     expect saved("old") == saved("t")
   })
 }
+
+const unstable_pictures = """
+  ╭──────────────────────────────────────────────────────────╮ Attempt 1
+  │                   ⣠⠶⠋               ⣀⣀            ⣀⣠⢤⡄   │
+  │      ⠒⠦⣄⡀      ⢀⣴⠟⠁         ⢀⣀  ⣀⡴⠒⢉⡡⠞       ⢀⣠⠴⠚⠉⣠⠴⠋    │ Pen error
+  │         ⢹⡄   ⡠⣲⣟⠁       ⣠⡶⣟⣴⠟⢁⡤⠞⢁⡤⠖⠉       ⣠⠖⠋ ⣠⠴⠊⠁      │  rms    10.106 mm
+  │         ⣸⠃⢀⡤⣪⠾⠁⠉⠛⠶⣤⣀⣀⣀⢔⣿⣿⣷⡟⢡⠶⠋⡠⠔⠉       ⢀⣠⠞⠁⣠⠴⠋⠁         │  worst  24.035 mm
+  │         ⣯⠔⢩⡾⠋   ⢀⣤⠶⣯⠞⣩⣿⣿⡟⢁⡟⢋⠔⠋   ⣀⣤⠾⣃⣤ ⣠⡞⠁⡠⢚⡵⠚⠋⢉⣩⣇   ⣀⣤⡤⢤│
+  │   ⡴⠊⠉⠉⠙⢶⣄⣴⠏   ⢀⣴⢟⣡⡞⢡⣾⢟⡿⢃⣴⡯⠞⠁  ⣀⢴⡾⣟⠵⠊⠁⢀⣼⠋⡰⠊ ⠛⠒⠒⣉⣽⠟⢁⣠⣴⠟⢋⡥⠞⠉│ rms by attempt
+  │  ⣸⠁    ⣠⡿⠳⣄⡀ ⣴⢟⣱⡫⠊⣴⡟⣵⠏⢠⡾⠋  ⣀⠴⣪⣿⠿⠊⠁  ⢀⣾⢡⠞    ⣀⡾⢋⣠⣴⠛⠉⡠⠞⠉   │  10┤⠒
+  │  ⡇    ⣴⠟  ⠈⢙⣾⠷⠛⠉⢀⣾⢋⡾⢃⣴⡿⠁⢀⡤⠞⢡⡾⠛⠁     ⣼⠇⣿ ⢀⣀⠴⠋⠛⢺⡽⠋⢀⠔⠋      │    │
+  │  ⡇  ⣠⡾⠁    ⠈⠁  ⢀⡾⠁⠾⠕⠁⠘⠷⠚⠉           ⢿⡬⠿⠒⠉  ⢠⡼⠋⣠⠜⠁        │    │
+  │  ⠳⠤⠞⠋          ⠈     ⣠⡴⠋             ⣀⣤⡄  ⣴⠏⣠⠚           │   1┤
+  │                    ⣴⠟⠋    ⣀⣀ ⢀⣠⡄  ⣠⣴⠿⠛⠉ ⢀⡼⢁⠞             │    │
+  │                ⠐⢶⣴⣟⠁   ⣀⠴⢋⣽⣣⠔⣫⡾⢁⣠⠞⠋    ⢠⢞⠔⠁              │    │
+  │                ⣰⠞⠁⣉⠿⢶⡦⣞⣁⣠⡾⠯⣅⣴⣫⣴⠋      ⢀⡏⠈                │ 0.1┤
+  │             ⢀⣴⡿⣁⠔⠋⢀⣴⡿⠁⢀⣾⠋ ⣠⡾⣫⠟⠁   ⣀⣤⡶⠖⣂⣤ ⣠⠤⠴⠒⠤⢄⡀         │    │
+  │           ⣠⠖⣿⡯⠚⠁ ⢐⣿⠟ ⣰⡟⠁⢀⡼⢋⡞⠁ ⣀⠤⣺⠿⣋⡥⠒⠉ ⠁⡞⠁     ⢹⡄        │    │
+  │       ⣀⣠⠶⠋⢁⡾⠋  ⢠⣮⡾⠃⢠⣾⠋ ⣠⡿⣵⠏⣀⠴⢋⣵⣿⠕⠊⠁     ⠙⠲⠤⣄⣀ ⢀⡾         │0.01┤
+  │      ⠉⠁  ⣠⡿⠁  ⣰⣵⠟ ⣰⡿⠁ ⣴⢟⣾⡧⠚⠁ ⠛⠋             ⠈⡩⠟⠒         │    └──────────────
+  │⣍⡉⠉⠉⠉⠉⠉⠒⠒⠲⠿⢥⣀⣀ ⠛⠁ ⣼⠟  ⣼⠋⠈⠉                 ⣀⡴⠊⠁           │     1           25
+  │ ⠉⠙⠒⠒        ⠈⠉⠑⠒⠦⢄⣀⡀                  ⣀⣠⠔⠋⠁              │
+  ╰──────────────────────────────────────────────────────────╯
+  gain 11/6  lead 0ms  smoothing 12.8ms  slack 0.02  noise 0.003
+  ╭──────────────────────────────────────────────────────────╮ Attempt 2
+  │        ⢸ ⣠⣴⡿⣿⡇ ⠙⠻⢶⣤⡀    ⢀⣀⣤⣶⠿⠛⠋⠁      ⢀⣀⣤⣴⣾⣿⣿⠭⠽⠿⠶⠖⢛⣁⣠⠤⠬⠟⣻│
+  │     ⠑⠲⠤⢄⣷⣿⠟ ⣿⡇    ⠉⠻⣶⣄⣤⣶⠿⠛⠙⠒⠒⠒⠒⠒⠒⠒⣒⣶⣾⡿⠟⠋⠽⠛⠉ ⢀⣠⡤⠖⠚⠋⠉   ⢀⡔⠁│ Pen error
+  │       ⣠⣿⡿⠙⠲⢤⣿⡧⣀   ⣠⣴⣿⡟⢿⣦⣀     ⣀⣤⠶⣿⣿⠟⠉   ⢀⣠⣶⠾⠟⠓⠂     ⢀⣀⣤⣤⠶│  rms    26.448 mm
+  │      ⣴⣿⠟⠁  ⢸⣿⡟⠺⣿⣶⣿⣟⣻⣧⡤⠤⠽⢿⣷⣄⣠⣴⠞⠋⣡⣾⠟⢇  ⣀⣴⠞⠋⠁     ⢀⣀⣤⣶⡾⠛⠋⠁  │  worst  73.704 mm
+  │     ⣼⣿⠟    ⢸⣿⡷⣻⡿⠟⠻⣿⣷⣄⡀  ⣠⣽⢿⣿⡄ ⣴⡿⠁⢀⣬⣷⡟⠋      ⣀⣴⣶⠿⠛⠉⣁⣠⣤⡤⠶⠶⠒│
+  │    ⣼⣿⠏   ⢀⣴⢾⣿⡾⠋  ⢰⠃⠙⢻⣿⣶⣾⣋⣠ ⠙⣿⣾⣟⣥⢾⣿⠟⠁⠙⢦⡀ ⢀⣤⣶⣾⢟⣫⣤⡶⠾⠛⠋⠉     │ rms by attempt
+  │   ⢰⣿⡿⠤⠤⢤⣴⠿⢧⣼⣿⠶⠾⠭⢭⣿⠭⢭⣿⠿⠏⠓⠒⠦⢤⣀⣸⣿⣿⣵⠟⠁  ⣀⡤⠿⣯⣷⣿⣿⡿⠟⠋⠁          │ 100┤
+  │  ⢀⣿⡿ ⢠⣴⠟⢁⣴⠟⢹⣿   ⢸⣧⣶⠟⠁  ⢀⣠⣴⠿⠋⢹⣿⡿⣅⣀⡤⠔⠉⠁⣤⣾⣿⢿⡏⠁             ⡜│    │
+  │  ⢸⣿⢃⣼⠟⠁⢀⣾⢳⠋⢹⣿⡓⠶⣄⣼⡟⠁ ⢀⣤⣾⣿⡯⠖⠉⠁⣼⢿⠔⠊⠉⠓⢤⣀⣼⡿⠻⡉⠓⢻⣦⣄ ⠤⠤⠤⣀⢤⣀⣀⡀ ⢠⠊ │    │ ⡇
+  │  ⣿⣿⠟⠁ ⢠⡿⠁⠈⠆⢸⣿⡇⣰⡿⢻⣷⣦⣞⠋ ⠉⠁   ⣼⠏ ⠑⢄⡀⢀⣴⣿⢿⣄⡤⠼⠳⣞⣹⣿⡏⠉⠳⣀⡾⠃  ⣹⡗⠁  │  10┤⠒⠁
+  │ ⣰⣿⡇  ⢠⡿     ⣿⣷⡟⢁⣼⣿⡍⠛⢷⣦⡀   ⣼⡏ ⣠⠄ ⣠⣾⣿⠛⠉⠈⠢  ⣨⣽⣟⣥⠶⠛⠉⢀⣠⡤⠞⠋    │    │
+  │⣾⠟⣿⡇ ⢠⡿⠁     ⣿⣏⣴⢿⡀⢻⣧⢀⡠⣽⢿⣦⡀⢰⣿⡤⢚⣩⣗⢻⣿⡿⣁⣀⡀⣀⣠⣶⢿⠿⣛⣉⣠⡤⠶⠚⠋⠁       │    │
+  │⠛⢳⣿⡇ ⣼⠁     ⣼⣿⣿  ⠉⠻⢿⣿⣾⣄⡀⢙⣿⣿⡯⢺⡋⢁⣴⣿⢏⣀⣤⡶⠿⣛⠽⠋⠉⠉⠉ ⣀⣠⠴⠚⠁        │   1┤
+  │  ⠸⡿⣴⡇     ⣰⡟⣹⣿    ⢀⡟⢿⣿⡛⠝⠋⢻⣿⣷⣿⣿⣽⣿⡟⢋⣡⠖⠊⠁  ⢀⣤⠶⠚⠉  ⢀⣀⣀⣀⣀⡤⠤   │    │
+  │   ⢻⡸⡟⣦⡆ ⢀⣾⠋⠉⠁⢿⡆  ⡰⣾⠁ ⠙⢿⣷⣄⣼⣿⣿⣿⣿⣿⠴⠛⠛⠶⢤⣀⣤⠶⢻⣭⣤⣤⠖⠒⠋⠉⠉         │    │
+  │    ⠈⠈⣀⠻⣦⡿⠁   ⠈⢧⢀⡾⠁⣿⢀⣠⣴⣾⣿⡿⠿⠥⠦⣽⣿⣧⠤⠤⢶⣚⡯⠝⠛⠛⠯⣄⡀⠈⠉⠒⠦⣄⡀         │ 0.1┤
+  │      ⢈⣽⠟⠳⣤⠤⠤⠤⠴⠞⠋⢀⣤⣿⣯⣷⡿⠻⠧⢤⣀⡤⠤⢴⡿⠯⠒⠊⠉       ⠉⠑⠲⠤⣀ ⠉⠙⠲⢄⡀     │    └──────────────
+  │     ⢀⣾⠟⠁ ⠙⢧⡀ ⢀⣠⡾⣫⣵⣿⣟⠉       ⢸                 ⠉⠓⠢⢄⣀⠈⠓⢄⡀  │     1           25
+  │    ⢠⣾⠏     ⣹⣴⢟⣥⣾⡿⠋⠸⣿⡄     ⢀⣠⠾⠁                     ⠉⠓⠢⠽⠂ │
+  ╰──────────────────────────────────────────────────────────╯
+  gain 11/6  lead 0ms  smoothing 12.8ms  slack 0.02  noise 0.003
+  """
+
+test "an unstable lesson shows its settings, and a chart with room for its error" with scenarios {
+  with_tool(() => {
+    command = "-n 2 --pause 0s --gain 22/12 --lead 0s"
+    expect run_command(command) == CommandResult { exit_code: 0, stdout: "{unstable_pictures}\n" }
+    process = start_command(command, has_terminal: true)
+    expect process.wait_for_exit(1m) == 0
+    expect screen(process).trim_end().lines().map(line => line.trim_end())
+      == unstable_pictures.lines().last_items(22)
+  })
+}
+
+test "a resumed lesson's chart stays high after it has been calmed" with scenarios {
+  with_tool(() => {
+    _ = run_command("-n 2 --gain 11/6 --lead 0s --save t")
+    last =
+      run_command("-n 30 --load t --gain 1/6 --lead 48ms --save t").stdout.lines().last_items(21)
+    expect table_file.decode(saved("t")).history[31] < 20_000
+    expect last[0].ends_with("Attempt 32") and last[7].contains(" 100┤")
+  })
+}
