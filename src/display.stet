@@ -1,4 +1,4 @@
-// Lays out an attempt beside its error.
+// Lays out an attempt beside its error, or gives just its figures.
 import ./canvas { cell_height, cell_width }
 import ./chart
 import ./lesson { Attempt }
@@ -58,8 +58,16 @@ fn figures(attempt: Attempt, history: [u32]) -> List<Text> {
 }
 
 fn figure(label: Str, millimeters: F64) -> Text {
-  "  {label.pad_end(6)}{millimeters.to_fixed(3).pad_start(7)} mm"
+  "  {label.pad_end(6)}{digits_of(millimeters).pad_start(7)} mm"
 }
+
+pub const csv_heading = "attempt,rms_mm,worst_mm\n"
+
+pub fn csv_line(attempt: Attempt, number: Size) -> Text {
+  "{number},{digits_of(attempt.rms_error)},{digits_of(attempt.worst_error)}\n"
+}
+
+fn digits_of(millimeters: F64) -> Text { millimeters.to_fixed(3) }
 
 fn crop(line: Str, columns: Size) -> Text {
   var kept = ""

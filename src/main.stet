@@ -31,6 +31,7 @@ data Options {
   pause: Duration = 100ms,  // how long to show each attempt; 0s turns pauses off
   load: cli.File?,          // resume the lesson in this table file
   save: cli.File?,          // save the table to this file when the lesson stops
+  csv: Bool,                // print only each attempt's figures, with no pauses (off by default)
 
   gain: Text?,       // the share of the error that's added (1/6 by default, or the lesson's)
   lead: Text?,       // how far ahead that error is taken (48ms by default, or the lesson's)
@@ -225,12 +226,29 @@ fn show_next_attempt(edit practice: Lesson) {
   }
 }
 
+// The heading goes with the first line. If it went ahead and was lost, the lesson would stop an
+// attempt sooner than it does with pictures, and save another table.
+fn list_next_attempt(edit practice: Lesson, is_first: Bool) {
+  attempt = practice.attempt()
+  heading = if is_first { display.csv_heading } else { "" }
+  io.write_stdout(heading + display.csv_line(attempt, practice.history.size))
+}
+
 fn teach(edit practice: Lesson, options: Options) {
   // What was on the screen is scrolled away, so that it isn't lost.
-  if terminal_window() is some(window) { io.write_stdout("\n".repeat(window.rows)) }
+  if not options.csv and terminal_window() is some(window) {
+    io.write_stdout("\n".repeat(window.rows))
+  }
+
+  // Even a pause of no time notices a signal.
+  pause = if options.csv { 0s } else { options.pause }
   for done in 0..options.attempts {
-    if done > 0 and tasks.sleep(options.pause) is not :woke { return }
-    show_next_attempt(edit practice)
+    if done > 0 and tasks.sleep(pause) is not :woke { return }
+    if options.csv {
+      list_next_attempt(edit practice, is_first: done == 0)
+    } else {
+      show_next_attempt(edit practice)
+    }
   }
 }
 

@@ -17,6 +17,33 @@ timeout --preserve-status 2 "$PROGRAM" -n 1000000 --pause 0s --save stopped.tabl
 [ "$code" = 143 ]
 "$PROGRAM" -n 1 --load stopped.table > /dev/null
 
+# So it does with --csv, whose lines come as the attempts end.
+code=0
+timeout --preserve-status 2 "$PROGRAM" -n 1000000 --csv --save stopped.table > stopped.csv || code=$?
+[ "$code" = 143 ]
+next=$("$PROGRAM" -n 1 --csv --load stopped.table | tail -n 1 | cut -d , -f 1)
+printed=$(tail -n 1 stopped.csv | cut -d , -f 1)
+# The signal may fall between an attempt and its line.
+[ "$next" = $((printed + 1)) ] || [ "$next" = $((printed + 2)) ]
+
+# Lost output is reported, and the table is the same as with pictures.
+for csv in "" --csv; do
+  code=0
+  "$PROGRAM" $csv --save "lost$csv.table" > /dev/full 2> err || code=$?
+  [ "$code" = 3 ]
+  grep -q "output was lost" err
+done
+cmp lost.table lost--csv.table
+
+# The most unstable lesson plays to its end, and resumes exactly.
+wild="--gain 2 --lead 200ms --smoothing 0.2ms --slack 0.1 --noise 0.05"
+timeout 30 "$PROGRAM" --csv $wild --save wild.table > wild.csv
+[ "$(wc -l < wild.csv)" = 301 ]
+"$PROGRAM" -n 120 --pause 0s $wild --save parts.table > /dev/null
+"$PROGRAM" -n 180 --csv --load parts.table --save parts.table > parts.csv
+[ "$(tail -n 180 wild.csv)" = "$(tail -n +2 parts.csv)" ]
+cmp wild.table parts.table
+
 # A file that isn't a table is refused from its first bytes, though this one never ends.
 mkfifo endless
 exec 3<> endless
