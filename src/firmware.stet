@@ -102,8 +102,13 @@ inline fn Firmware.correct(edit self, tuning: Tuning) {
   }
 }
 
-// This rounds toward zero.
 fn share_of(error: Error, gain: Gain) -> Within<2 * max_error> {
+  // It's the exact share, rounded toward zero.
+  claim {
+    dropped = Int(error) * gain.numerator - Int(result) * gain.denominator
+    if error >= 0 { 0 <= dropped < gain.denominator } else { -gain.denominator < dropped <= 0 }
+  }
+
   Within<2 * max_error>(Int(error) * gain.numerator / gain.denominator)
 }
 
