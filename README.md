@@ -48,16 +48,67 @@ kill in that instant leaves it, and the next save removes it.
 
 - `--save` replaces whatever its file held, even a longer lesson or something that isn't a table.
 - A lesson is saved once, when it stops, so SIGKILL, SIGQUIT or a power cut loses all of that run.
-- A lesson can be resumed only with its own seed. Another `--seed` is refused, with exit code 2.
+- A lesson can be resumed only with its own seed, slack and noise. Another value is refused, with
+  exit code 2.
 - A lesson has no longest length, so a damaged file may be read into memory as far as the size that
   it claims, before it's refused.
 
 A table suits only the automaton that learned it. So its file has a fingerprint, which is a checksum
 of a two-attempt lesson that's run as the program is built. If you change the physics, the lettering
-or the tuning in a way that shows in those two attempts, the fingerprint changes by itself, and
-older tables are refused, with no way to override that. A change that shows only later, such as a
-gain that falls near the floor, leaves it as it was. A file in the first format has no fingerprint,
-and is taken to be this automaton's.
+or the learning's code in a way that shows in those two attempts, the fingerprint changes by itself,
+and older tables are refused, with no way to override that. A change that shows only later, or only
+with other settings than the defaults, leaves it as it was. A file in the first format has no
+fingerprint, and is taken to be this automaton's.
+
+## Tuning the lesson
+| Option | Meaning | Allowed | Default |
+|-|-|-|-|
+| `--gain` | the share of the smoothed error that's added | 0 to 2 | 1/6 |
+| `--lead` | how far ahead that error is taken | 0s to 200ms | 48ms |
+| `--smoothing` | the time constant for smoothing it | 0.2ms (none) to 100ms | 12.8ms |
+| `--slack` | each gear's slack to either side, in radians | 0 to 0.1 | 0.02 |
+| `--noise` | each sensor's standard deviation, in radians | 0 to 0.05 | 0.003 |
+
+A gain is a decimal of up to three places, or a fraction of whole numbers up to 1000. Times are
+whole ticks of 0.2ms, and slack and noise have up to six places. Only the defaults are promised to
+settle. An unstable lesson plays to its end, and a sensor that's pushed past 1.2 radians reads its
+limit. Each picture ends with its settings, unless they're all the defaults.
+
+A table file holds its settings, and a resumed lesson keeps each one that isn't given again. A new
+gain, lead or smoothing first acts in the correction after the next attempt. Tables from earlier
+versions load with the defaults, but those versions refuse the tables that this one saves.
+
+`--csv` prints figures to plot in place of the pictures, with no pauses: the heading
+`attempt,rms_mm,worst_mm`, and then a line such as `1,10.106,24.035` as each attempt ends.
+
+## Three experiments
+**A higher gain learns faster, but settles higher.**
+
+    tmp/copperplate --csv > tmp/usual.csv
+    tmp/copperplate --csv --gain 0.35 > tmp/eager.csv
+
+Plot both on a log scale. The eager lesson is under 1 mm by attempt 17, where the usual one takes
+28. But it also copies more of each attempt's noise into its table, so its last hundred attempts
+average 0.15 mm, against 0.10.
+
+**Without the lead, learning goes unstable.**
+
+    tmp/copperplate -n 50 --lead 0s
+
+The error falls for four attempts, to 8.753 mm, and then grows. It passes 20 mm at attempt 14, where
+the chart changes its scale, and is 79.578 mm at the end. The arms answer late, so near the pitch
+that they ring at, a correction that's made on time pushes the wrong way. A good start doesn't show
+that a learning rule is stable.
+
+**Lowering the gain near the floor averages the noise away.**
+
+    tmp/copperplate --csv --noise 0.02 --save tmp/noisy.table > tmp/noisy.csv
+    tmp/copperplate --csv --load tmp/noisy.table > tmp/kept.csv
+    tmp/copperplate --csv --load tmp/noisy.table --gain 1/50 > tmp/lowered.csv
+
+With noisy sensors the error stalls at 0.55 mm, and 300 more attempts leave it at 0.56. From the
+same table, a gain of 1/50 brings it down to 0.25. Those are averages of the last hundred attempts.
+So the floor isn't the machine's alone: learn quickly at first, and gently at the end.
 
 ## How it works
 Two arms meet at the pen, and a third joint presses the nib to swell the downstrokes. Each joint is
@@ -67,10 +118,10 @@ which is one attempt at the whole phrase, is 50,000 ticks, or ten seconds of the
 The firmware (src/firmware.stet) plays its table with no feedback, records the goal less each
 sensor's reading, and afterward corrects the table, in whole numbers:
 
-    table[t] = clamp(smooth_lightly(table[t] + smooth(error)[t + 48 ms] / 6))
+    table[t] = clamp(smooth_lightly(table[t] + gain * smooth(error)[t + lead]))
 
 The error on the screen is the pen's true distance from the copybook's, which the firmware never
-sees. This is where its rms settles, over a few thousand attempts:
+sees. This is where its rms settles with the default tuning, over a few thousand attempts:
 
 | The machine has | Floor |
 |-|-|
@@ -80,20 +131,26 @@ sees. This is where its rms settles, over a few thousand attempts:
 | neither | 0.01 mm |
 
 ## What's proved
-**The motors.** Whatever the sensors read, the firmware's commands stay within the motors' limits,
-and its arithmetic never overflows. A stroke sends exactly the table's commands, in order.
+**The motors.** Whatever the sensors read, and with any gain, lead and smoothing that's allowed, the
+firmware's commands stay within the motors' limits, its arithmetic never overflows, and a correction
+can't crash. The gain's share of an error is exact, rounded toward zero. A stroke sends exactly the
+table's commands, in order.
 
 **The firmware sees only its sensors.** A stroke records the goal less each reading, and changes
 nothing else. An attempt leaves the firmware just as one stroke and one correction would if nobody
 marked them, and between attempts nothing changes the lesson. So neither the pen's true path nor its
 marks can steer the learning. That the readings are what a noisy sensor would give is only tested.
 
-**A resumed lesson matches an uninterrupted one.** After any number of attempts, a lesson that's
-encoded, decoded and resumed is the same in every field, and an attempt depends on nothing else.
-- A new lesson starts from the beginning, with the seed that was asked for, and `--load` starts the
-  lesson that its file holds.
+**A resumed lesson matches an uninterrupted one.** With any settings, and after any number of
+attempts, a lesson that's encoded, decoded and resumed is the same in every field, and an attempt
+depends on nothing else.
+- A new lesson starts from the beginning, with the seed and the settings that were asked for, and
+  the defaults for the rest.
+- `--load` starts the lesson that its file holds, and changes only a gain, a lead or a smoothing
+  that was given.
 - A table that this version saved, and that can be read, is refused only if it's since been changed,
-  or if another seed is asked for. One with another seed or fingerprint is always refused.
+  or if another seed, slack or noise is asked for. One with another seed, slack, noise or
+  fingerprint is always refused.
 - `--save` writes the lesson as its last attempt left it, to the file that was named. That's tried
   even if the output failed.
 - The proof is about one build, and stops at the lesson. What's drawn, reading the options, saving
@@ -118,22 +175,26 @@ simulation, or during a correction, and that the firmware uses no port but the a
 call the simulation of the machine or its joints.
 
 ## What's only tested
-- The error falls, and settles at a floor that slack and noise set. That it stays there is tested in
-  two ways. Without slack or noise, a tremor in the table has to fade in one attempt, in each joint
-  and at each of 108 pitches up to 2,500 Hz. With them, test/floor.sh follows a lesson for 6,000
-  attempts, and slow/long_lesson.sh for 20,000.
+- With the defaults, the error falls, and settles at a floor that slack and noise set. That it stays
+  there is tested in two ways. Without slack or noise, a tremor in the table has to fade in one
+  attempt, in each joint and at each of 108 pitches up to 2,500 Hz. With them, test/floor.sh follows
+  a lesson for 6,000 attempts, and slow/long_lesson.sh for 20,000.
+- No allowed settings crash the simulation or the display. That's tried at the ends of the ranges,
+  and with generated settings.
+- A new gain, lead or smoothing first acts after the next attempt.
+- The experiments above run as they're shown, and give those figures (test/experiments.sh).
 - A table from an earlier build resumes exactly. The fingerprint would miss a change that doesn't
   show in two attempts, so a test also holds a 300-attempt lesson to the first version's result.
-- The physics, the filters, the marking, the display, the options and the speed.
+- The physics, the filters, the marking, the display, `--csv`, the options and the speed.
 - A file in the first format, which has no size, is refused if it's cut short or extended.
   A good one loads, however long its lesson was.
 - Loading a table with a long tail reads about twice the size that the table gives, at most.
 - Damage to several bytes is left to a CRC-32, which misses about one case in four billion, and even
-  then a command past the limits is refused.
-- An unusable `--save` path is refused, and a usable one isn't. Permissions are tested on a simulated
-  disk, and devices, pipes and links on the real system too (test/save_path.sh).
+  then a command past the limits, or a setting that isn't allowed, is refused.
+- An unusable `--save` path is refused, and a usable one isn't. Permissions are tested on a
+  simulated disk, and devices, pipes and links on the real system too (test/save_path.sh).
 - A crash or a failing disk during a save leaves the old table or the new one.
 
 ## What's checked at run time
-That the phrase itself is within the motors' limits, that the simulated pen's place is finite, and
-that the sensors are within their range.
+That the phrase itself is within the motors' limits, that the simulated pen's place is finite, that
+each sensor's angle is a number, and that a gain that was read is in lowest terms.
