@@ -1,7 +1,9 @@
 # Notes
 
 ## Open questions
-None.
+- `--nudge` is to add its angle at every tick, but that can take a command past its motor's limit.
+  Rule 1 comes first, so such a command stops at the limit, and the lesson goes on with no warning.
+  Should the student be told?
 
 ## Rules that always hold
 1. The motors are never commanded past their limits, whatever the sensors say.
@@ -19,6 +21,10 @@ None.
 10. No allowed settings crash the program or command a motor past its limits, however unstable the
     learning.
 11. With the default settings, a lesson learns and looks exactly as it did before there were any.
+12. A nudge acts once: a nudged lesson that's saved and then resumed matches one that ran on
+    uninterrupted.
+13. With no nudge, or a nudge of 0, a lesson learns, looks and is saved exactly as it was before
+    there were nudges.
 
 ## Other rules
 - A pipe or a file gets every attempt in turn, as plain text laid out for 80 by 24. A terminal shows
@@ -32,6 +38,10 @@ None.
   edge.
 - A gain, a slack or a noise is written in plain digits, with no sign or exponent. `.5` and `1.` are
   decimals. Places are counted as they're written, so 0.5000 isn't a gain, and nor is 1500/1000.
+- A nudge may have one minus sign, as in `-.5` or `-0`, but no plus sign. A wrong one is reported
+  after any wrong setting.
+- If a nudged lesson stops before its first attempt, as when its terminal is lost, the table that's
+  saved has the whole nudge. So it too is resumed without `--nudge`.
 - A time that isn't whole ticks is refused, however near it is, and is never rounded.
 - `--csv` prints its heading together with the first attempt's line. So if the output is lost at
   once, the table has one attempt, as it does without `--csv`.
