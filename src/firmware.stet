@@ -4,7 +4,8 @@
 // Every number here is proved to fit the range of its type, whatever the sensors read.
 must only panic explicitly
 
-import ./hardware { Arms, Command, Commands, joint_count, motor_limit, sensor_limit, stroke_ticks }
+import ./hardware { Arms, Command, Commands }
+import ./hardware { joint_count, left_shoulder, motor_limit, sensor_limit, stroke_ticks }
 import ./tuning { Gain, Smoothing, Tuning }
 
 // An angle for each joint at each tick of the stroke.
@@ -46,6 +47,26 @@ pub fn Firmware.new(goal: Table) -> Firmware {
 }
 
 pub fn Firmware.load(edit self, take table: Table) { @table = table }
+
+// Adds an angle to the left shoulder's command at every tick, as far as the motor's limits allow.
+pub fn Firmware.nudge(edit self, angle: Command) {
+  claim identical(self, Firmware { ..old self, table: @table })
+  claim is_nudged(@table, old @table, angle)
+
+  for tick in 0..stroke_ticks {
+    @table[tick][left_shoulder] = within_limits(@table[tick][left_shoulder] + angle)
+  }
+}
+
+// At every tick, the left shoulder has moved by the whole angle or has stopped at the limit that it
+// would have passed, and the other joints haven't moved.
+pub spec fn is_nudged(now: Table, before: Table, angle: Int) -> Bool {
+  every tick in 0..stroke_ticks {
+    now[tick][0] == max(-motor_limit, min(before[tick][0] + angle, motor_limit))
+      and now[tick][1] == before[tick][1]
+      and now[tick][2] == before[tick][2]
+  }
+}
 
 // Whether it's just as if it had been given this goal, and had then loaded its table.
 pub spec fn Firmware.has_only_its_table(self, goal: Table) -> Bool {

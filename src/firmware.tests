@@ -124,3 +124,16 @@ test "a correction that's past the limits is smoothed before it's cut back" {
   expect firmware.table[19_999..20_002].map(commands => commands[0] / 10)
     == [73_333, 100_000, 73_333]
 }
+
+test "a nudge stops at the motor's limit, at just the ticks where it would pass it" {
+  sign: i32 = each(1, -1)
+  var firmware = Firmware(steady([0, 7, -7]))
+  for tick, command in [-1_000_000, 499_999, 500_000, 500_001, 1_000_000] {
+    firmware.table[tick][0] = sign * i32(command)
+  }
+
+  firmware.nudge(sign * 500_000)
+  expect firmware.table[..5].map(commands => sign * commands[0])
+    == [-500_000, 999_999, 1_000_000, 1_000_000, 1_000_000]
+  expect firmware.table[5..].all(commands => commands == [sign * 500_000, 7, -7])
+}

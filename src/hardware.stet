@@ -7,6 +7,7 @@ pub const stroke_ticks = 50_000
 
 // The left shoulder, the right shoulder and the nib's lever, in that order.
 pub const joint_count = 3
+pub const left_shoulder = 0
 
 // Angles are whole microradians from a joint's rest.
 pub const counts_per_radian = 1_000_000.0

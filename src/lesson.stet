@@ -3,11 +3,11 @@ import crc
 import random
 import ./automaton { Automaton, ticks_per_sample }
 import ./copybook
-import ./firmware { Firmware, Table }
+import ./firmware { Firmware, Table, is_nudged }
 import ./hardware { Arms, Command, Commands, counts_per_radian, stroke_ticks }
 import ./linkage
 import ./pen { Pen }
-import ./settings { Settings }
+import ./settings { Radians, Settings }
 import ./table_file { Progress }
 
 // Where the pen went, and how many millimeters that was from where it should have been. Moments
@@ -79,6 +79,23 @@ fn to_command(angle: F64) -> Command {
   Command.of(counts) else panic("the phrase is within the motors' limits")
 }
 
+// An angle to disturb the left shoulder by. A positive one swings the elbow outward.
+pub type Nudge = Radians where -0.5 <= it <= 0.5
+
+// The lesson keeps no record of this but the table itself, so it can't act again on resuming. The
+// units of Radians are microradians, which are the motors' counts too.
+pub fn Lesson.nudge(edit self, angle: Nudge) {
+  claim never panics
+  claim is_nudged(@firmware.table, old @firmware.table, angle.units)
+
+  // Only the table changes, and with an angle of 0, nothing does.
+  claim identical(self, Lesson { ..old self, firmware: @firmware })
+  claim @firmware.goal == old @firmware.goal
+  claim if angle == 0 { identical(self, old self) }
+
+  @firmware.nudge(Command(angle.units))
+}
+
 // Writes the phrase once, and learns from it. Each attempt has its own stream of random numbers, so
 // only the table carries over from one to the next.
 pub fn Lesson.attempt(edit self) -> Attempt uses nothing {
@@ -140,15 +157,17 @@ fn left_alone(
   alone
 }
 
-// Nothing calls this, which is a rule to be proved. With any settings, and after any number of
-// attempts, saving a lesson and resuming it gives the same lesson in every field. An attempt has
-// nothing else to go by, so the two go on alike.
-pub fn resumes_exactly(seed: u64, settings: Settings, attempts: Size) -> ProofOnly<Bool> {
+pub type Step = attempt | nudge(Nudge)
+
+// Nothing calls this, which is a rule to be proved. With any settings, and after any attempts and
+// nudges in any order, saving a lesson and resuming it gives the same lesson in every field. An
+// attempt has nothing else to go by, so the two go on alike.
+pub fn resumes_exactly(seed: u64, settings: Settings, steps: [Step]) -> ProofOnly<Bool> {
   claim succeeds and result
 
   var lesson = Lesson(seed, settings)
   spec first = lesson
-  for _ in 0..attempts {
+  for step in steps {
     invariant identical(lesson, Lesson {
       ..first,
       firmware: lesson.firmware,
@@ -157,7 +176,10 @@ pub fn resumes_exactly(seed: u64, settings: Settings, attempts: Size) -> ProofOn
 
     invariant lesson.firmware.has_only_its_table(first.firmware.goal)
 
-    _ = lesson.attempt()
+    match step {
+      :attempt => _ = lesson.attempt()
+      :nudge(angle) => lesson.nudge(angle)
+    }
   }
 
   saved = lesson.progress()

@@ -116,3 +116,24 @@ test "the most unstable lessons play on, with the motors at their limits" {
   for _ in 0..20 { expect lesson.attempt().worst_error < 1000.0 }
   expect lesson.firmware.table.any(commands => commands.has(1_000_000) or commands.has(-1_000_000))
 }
+
+test "a nudge adds its angle to the left shoulder's commands, and changes nothing else" {
+  var lesson = Lesson(7)
+  _ = lesson.attempt()
+  var expected = lesson.progress()
+  for edit commands in expected.table { commands[0] += to_command(-0.075001) }
+  lesson.nudge(-0.075001)
+  expect lesson == Lesson.resume(expected)
+}
+
+test "any nudge acts once, whether the lesson is saved before its next attempt or after" (
+  settings: Settings,
+  angle: Nudge,
+  is_saved_at_once: Bool,
+) {
+  var lesson = Lesson(1, settings)
+  lesson.nudge(angle)
+  if not is_saved_at_once { _ = lesson.attempt() }
+  var resumed = Lesson.resume(table_file.decode(table_file.encode(lesson.progress())))
+  expect resumed.attempt() == lesson.attempt() and resumed.progress() == lesson.progress()
+}
