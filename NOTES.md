@@ -38,8 +38,7 @@
   edge.
 - A gain, a slack or a noise is written in plain digits, with no sign or exponent. `.5` and `1.` are
   decimals. Places are counted as they're written, so 0.5000 isn't a gain, and nor is 1500/1000.
-- A nudge may have one minus sign, as in `-.5` or `-0`, but no plus sign. A wrong one is reported
-  after any wrong setting.
+- A nudge may have one minus sign, as in `-.5` or `-0`, but no plus sign.
 - If a nudged lesson stops before its first attempt, as when its terminal is lost, the table that's
   saved has the whole nudge. So it too is resumed without `--nudge`.
 - A time that isn't whole ticks is refused, however near it is, and is never rounded.

@@ -6,7 +6,7 @@ import tasks
 import terminal
 import ./automaton
 import ./display { Window }
-import ./lesson { Lesson, OtherAutomaton }
+import ./lesson { Lesson, Nudge, OtherAutomaton }
 import ./save_path
 import ./setting_text
 import ./settings { Choices, Noise, Settings, Slack }
@@ -32,6 +32,7 @@ data Options {
   load: cli.File?,          // resume the lesson in this table file
   save: cli.File?,          // save the table to this file when the lesson stops
   csv: Bool,                // print only each attempt's figures, with no pauses (off by default)
+  nudge: Text?,             // first add this, once, to the left shoulder's commands (-0.5 to 0.5)
 
   gain: Text?,       // the share of the error that's added (1/6 by default, or the lesson's)
   lead: Text?,       // how far ahead that error is taken (48ms by default, or the lesson's)
@@ -43,7 +44,7 @@ data Options {
 Options is cli.Cli {
   attempts as "-n --attempts N", seed as "--seed N", pause as "--pause TIME"
   gain as "--gain SHARE", lead as "--lead TIME", smoothing as "--smoothing TIME"
-  slack as "--slack RADIANS", noise as "--noise RADIANS"
+  slack as "--slack RADIANS", noise as "--noise RADIANS", nudge as "--nudge RADIANS"
 }
 
 // The settings are read here, so that any wrong one gets a line that says all that's allowed.
@@ -74,6 +75,20 @@ fn Options.choices(self) -> Choices fails cli.Error {
       setting_text.read_noise,
       "--noise must be 0 to 0.05, with up to six places",
     ),
+  }
+}
+
+fn nudge_rule() -> LogLine { "--nudge must be -0.5 to 0.5, with up to six places" }
+
+fn Options.nudge_angle(self) -> Nudge fails cli.Error {
+  choice(@nudge, setting_text.read_nudge, nudge_rule()) else 0
+}
+
+// The parser itself refuses a nudge that's missing or looks like an option, such as --0.1, but
+// doesn't say what's allowed.
+fn read_options() -> Options fails cli.Error {
+  cli.read<Options>("copperplate") catch e {
+    fail if e.name.unquoted() == "--nudge" { cli.invalid("copperplate", nudge_rule()) } else { e }
   }
 }
 
@@ -252,20 +267,29 @@ fn teach(edit practice: Lesson, options: Options) {
   }
 }
 
-// The lesson as the last attempt left it, or before any attempt, as it started.
+// The lesson as the last attempt left it, or before any attempt, as it started and was nudged.
 spec fn is_untouched(practice: Lesson) -> Bool {
   if Lesson.attempt called {
     last Lesson.attempt(left) returned _ and identical(practice, left)
+  } else if Lesson.nudge called {
+    last Lesson.nudge(nudged, _) returned _ and identical(practice, nudged)
   } else {
     last start returned first and identical(practice, first)
   }
 }
 
-fn run(options: Options, choices: Choices) -> u8 {
-  // Only attempts change the lesson, so it can't be steered by its marks, as by undoing a bad one.
+fn run(options: Options, choices: Choices, nudge: Nudge) -> u8 {
+  // Only the nudge and the attempts change the lesson, so it can't be steered by its marks, as by
+  // undoing a bad attempt.
   claim start.calls.size == 1
   claim before start(given, chosen) { given == options and chosen == choices }
   claim before Lesson.attempt(practice) { is_untouched(practice) }
+
+  // It's nudged just once, by the angle that was asked for, before any attempt or save.
+  claim Lesson.nudge.calls.size <= 1
+  claim before Lesson.nudge(practice, angle) { is_untouched(practice) and angle == nudge }
+  claim before Lesson.attempt(_) { Lesson.nudge returned _ }
+  claim before save(_, _) { Lesson.nudge returned _ }
 
   // What's saved is that lesson. If none could start, as with a damaged table, nothing is saved.
   claim before save(_, practice) { is_untouched(practice) }
@@ -311,6 +335,8 @@ fn run(options: Options, choices: Choices) -> u8 {
     as_cleanup(() => save_path.check(file.path())) catch e { return report_unsaved(e) }
   }
 
+  practice.nudge(nudge)
+
   // What was learned is saved even if the lesson is interrupted, or couldn't be shown.
   var exit_code: u8 = 0
   teach(edit practice, options) catch e {
@@ -329,9 +355,11 @@ fn run(options: Options, choices: Choices) -> u8 {
 }
 
 fn main() -> u8 {
-  options = cli.read<Options>("copperplate") catch e { return cli.report(e) }
+  options = read_options() catch e { return cli.report(e) }
   choices = options.choices() catch e { return cli.report(e) }
-  (exit_code, received) = sockets.until_signal([:int, :term, :hup], 5s, () => run(options, choices))
+  nudge = options.nudge_angle() catch e { return cli.report(e) }
+  (exit_code, received) =
+    sockets.until_signal([:int, :term, :hup], 5s, () => run(options, choices, nudge))
   if received is some(signal) { Signals.exit_with_signal(signal) }
   exit_code
 }

@@ -1,7 +1,9 @@
-// Settings as a student writes and sees them. Each reader returns none for what isn't allowed.
+// Settings and nudges as a student writes and sees them. Each reader returns none for what isn't
+// allowed.
 import cli
 import decimal
 import ./hardware { ticks_per_second }
+import ./lesson { Nudge }
 import ./settings { Noise, Radians, Settings, Slack }
 import ./tuning { Gain, Lead, Smoothing }
 
@@ -16,6 +18,11 @@ pub fn read_lead(text: Str) -> Lead? { Lead.of(try read_ticks(text)) }
 pub fn read_smoothing(text: Str) -> Smoothing? { Smoothing.of(try read_ticks(text)) }
 pub fn read_slack(text: Str) -> Slack? { Slack.of(Radians.units(try read_decimal(text, 6))) }
 pub fn read_noise(text: Str) -> Noise? { Noise.of(Radians.units(try read_decimal(text, 6))) }
+
+pub fn read_nudge(text: Str) -> Nudge? {
+  size = try read_decimal(text.strip_prefix("-") else text, 6)
+  Nudge.of(Radians.units(if text.starts_with("-") { -size } else { size }))
+}
 
 // Reads plain digits with up to this many places, and counts in units of the last place.
 fn read_decimal(text: Str, places: Size) -> Int? {

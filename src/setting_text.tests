@@ -77,6 +77,20 @@ test "slack and noise have up to six places, within their ranges" {
   }
 }
 
+test "a nudge is written as a slack is, but may start with a minus sign" {
+  expect ["0", "-0", "0.05", "-0.075001", ".5", "-.5", "-0.000001"].map(read_nudge)
+    == [0.0, 0.0, 0.05, -0.075001, 0.5, -0.5, -0.000001]
+  sign = each("", "-")
+  for text in [
+    "", ".", "some", "0.500001", "1", "0.0000001", "0.0500000", "+0.1", "--0.1", "0.1-", "0.-1",
+    " 0.1", "1e-2", "1/20", "9223372036854", "9223372036854.775808",
+  ] {
+    expect read_nudge(sign + text) is none
+  }
+}
+
+test "any nudge reads back as it was" (angle: Nudge) { expect read_nudge(angle.text()) == angle }
+
 test "the line has no needless zeros" {
   tuning = Tuning { gain: Gain { numerator: 7, denominator: 20 }, lead: 0 }
   expect line(Settings { tuning, flaws: Flaws { noise: 0.0 } })
@@ -96,4 +110,5 @@ test "any line fits 80 columns, and its values read back as they were" (shown: S
 
 test "no text crashes a reader" (text: Text) {
   _ = (read_gain(text), read_lead(text), read_smoothing(text), read_slack(text), read_noise(text))
+  _ = read_nudge(text)
 }
