@@ -258,6 +258,12 @@ fn teach(edit practice: Lesson, options: Options) {
   // Even a pause of no time notices a signal.
   pause = if options.csv { 0s } else { options.pause }
   for done in 0..options.attempts {
+    invariant if Lesson.attempt called {
+      last Lesson.attempt(left) returned _ and identical(practice, left)
+    } else {
+      identical(practice, old practice)
+    }
+
     if done > 0 and tasks.sleep(pause) is not :woke { return }
     if options.csv {
       list_next_attempt(edit practice, is_first: done == 0)
@@ -267,14 +273,12 @@ fn teach(edit practice: Lesson, options: Options) {
   }
 }
 
-// The lesson as the last attempt left it, or before any attempt, as it started and was nudged.
+// The lesson as the last attempt left it, or before any attempt, as the nudge left it.
 spec fn is_untouched(practice: Lesson) -> Bool {
   if Lesson.attempt called {
     last Lesson.attempt(left) returned _ and identical(practice, left)
-  } else if Lesson.nudge called {
-    last Lesson.nudge(nudged, _) returned _ and identical(practice, nudged)
   } else {
-    last start returned first and identical(practice, first)
+    last Lesson.nudge(nudged, _) returned _ and identical(practice, nudged)
   }
 }
 
@@ -287,7 +291,10 @@ fn run(options: Options, choices: Choices, nudge: Nudge) -> u8 {
 
   // It's nudged just once, by the angle that was asked for, before any attempt or save.
   claim Lesson.nudge.calls.size <= 1
-  claim before Lesson.nudge(practice, angle) { is_untouched(practice) and angle == nudge }
+  claim before Lesson.nudge(practice, angle) {
+    last start returned first and identical(practice, first) and angle == nudge
+  }
+
   claim before Lesson.attempt(_) { Lesson.nudge returned _ }
   claim before save(_, _) { Lesson.nudge returned _ }
 
