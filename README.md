@@ -81,7 +81,16 @@ versions load with the defaults, but those versions refuse the tables that this 
 `--csv` prints figures to plot in place of the pictures, with no pauses: the heading
 `attempt,rms_mm,worst_mm`, and then a line such as `1,10.106,24.035` as each attempt ends.
 
-## Three experiments
+## Nudging the table
+`--nudge RADIANS` disturbs a new or a resumed lesson. Once, before the run's first attempt, it adds
+that angle to the left shoulder's command at every tick. The angle is from -0.5 to 0.5, with up to
+six places, and a positive one swings the elbow outward. A command that would pass the motor's limit
+of 1 radian stops there, so a large nudge is cut short wherever the shoulder is already far over.
+
+A nudge isn't a setting. `--save` saves whatever remains of it in the table, and a resumed lesson is
+nudged again only if `--nudge` is given again.
+
+## Four experiments
 **A higher gain learns faster, but settles higher.**
 
     tmp/copperplate --csv > tmp/usual.csv
@@ -109,6 +118,17 @@ that a learning rule is stable.
 With noisy sensors the error stalls at 0.55 mm, and 300 more attempts leave it at 0.56. From the
 same table, a gain of 1/50 brings it down to 0.25. Those are averages of the last hundred attempts.
 So the floor isn't the machine's alone: learn quickly at first, and gently at the end.
+
+**A higher gain wins the writing back sooner.**
+
+    tmp/copperplate --csv --save tmp/settled.table > tmp/settled.csv
+    tmp/copperplate --csv -n 200 --load tmp/settled.table --nudge 0.05 > tmp/gentle.csv
+    tmp/copperplate --csv -n 200 --load tmp/settled.table --nudge 0.05 --gain 1/2 > tmp/brisk.csv
+
+The nudge takes the error from 0.098 mm to 4.291 in both. Each correction then removes about the
+gain's share of it, so the next attempt is 3.575 mm off with the usual 1/6, and 2.142 with 1/2. The
+gentle lesson is back under 0.25 mm at attempt 318, and the brisk one at 306. But the brisk one
+settles higher: its last hundred attempts average 0.21 mm, against 0.09.
 
 ## How it works
 Two arms meet at the pen, and a third joint presses the nib to swell the downstrokes. Each joint is
@@ -142,19 +162,24 @@ marked them, and between attempts nothing changes the lesson. So neither the pen
 marks can steer the learning. That the readings are what a noisy sensor would give is only tested.
 
 **A resumed lesson matches an uninterrupted one.** With any settings, and after any number of
-attempts, a lesson that's encoded, decoded and resumed is the same in every field, and an attempt
-depends on nothing else.
+attempts and nudges, a lesson that's encoded, decoded and resumed is the same in every field, and an
+attempt depends on nothing else.
 - A new lesson starts from the beginning, with the seed and the settings that were asked for, and
   the defaults for the rest.
 - `--load` starts the lesson that its file holds, and changes only a gain, a lead or a smoothing
-  that was given.
+  that was given. Any nudge comes after that.
 - A table that this version saved, and that can be read, is refused only if it's since been changed,
   or if another seed, slack or noise is asked for. One with another seed, slack, noise or
   fingerprint is always refused.
 - `--save` writes the lesson as its last attempt left it, to the file that was named. That's tried
-  even if the output failed.
+  even if the output failed. If the run made no attempt, it's the lesson as its nudge left it.
 - The proof is about one build, and stops at the lesson. What's drawn, reading the options, saving
   at a signal and resuming in a later build are only tested.
+
+**A nudge acts once.** A run nudges its lesson just once, before any attempt or save. At every tick,
+the left shoulder's command moves by the whole angle, or stops at the motor's limit. The other
+joints' commands, the copybook, the seed, the settings and the earlier errors stay as they were, and
+a nudge of 0 changes nothing. Reading the angle, and taking 0 when none is given, are only tested.
 
 **The `--save` path is tried first, and its file changes only when the lesson stops.**
 - The path is tried after any table has been loaded, and no attempt is made or shown until it has

@@ -44,6 +44,14 @@ timeout 30 "$PROGRAM" --csv $wild --save wild.table > wild.csv
 [ "$(tail -n 180 wild.csv)" = "$(tail -n +2 parts.csv)" ]
 cmp wild.table parts.table
 
+# So it does after the largest nudges, though its motors are at their limits already.
+for nudge in 0.5 -0.5; do
+  "$PROGRAM" -n 30 --csv --load wild.table --nudge $nudge --save nudged.table > /dev/null
+  "$PROGRAM" -n 1 --csv --load wild.table --nudge $nudge --save parts.table > /dev/null
+  "$PROGRAM" -n 29 --csv --load parts.table --save parts.table > /dev/null
+  cmp nudged.table parts.table
+done
+
 # A file that isn't a table is refused from its first bytes, though this one never ends.
 mkfifo endless
 exec 3<> endless
