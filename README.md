@@ -151,19 +151,22 @@ sees. This is where its rms settles with the default tuning, over a few thousand
 | neither | 0.01 mm |
 
 ## What's proved
+These proofs begin once the options have been read, and don't cover what's shown. Reading the
+options, the pictures and `--csv` are only tested.
+
 **The motors.** Whatever the sensors read, and with any gain, lead and smoothing that's allowed, the
 firmware's commands stay within the motors' limits, its arithmetic never overflows, and a correction
-can't crash. The gain's share of an error is exact, rounded toward zero. A stroke sends exactly the
-table's commands, in order.
+can't crash. A stroke sends exactly the table's commands, in order. The gain's share of an error is
+exact, rounded toward zero. That the rest of a correction follows the formula above is only tested.
 
 **The firmware sees only its sensors.** A stroke records the goal less each reading, and changes
-nothing else. An attempt leaves the firmware just as one stroke and one correction would if nobody
-marked them, and between attempts nothing changes the lesson. So neither the pen's true path nor its
-marks can steer the learning. That the readings are what a noisy sensor would give is only tested.
+nothing else. An attempt changes the firmware only by one stroke and one correction, and nothing
+changes the lesson between a run's attempts. So neither the pen's true path nor the error on the
+screen can steer the learning. That the readings are what a noisy sensor would give is only tested.
 
 **A resumed lesson matches an uninterrupted one.** With any settings, and after any number of
-attempts and nudges, a lesson that's encoded, decoded and resumed is the same in every field, and an
-attempt depends on nothing else.
+attempts and nudges, a lesson that's saved and then resumed is exactly as it was, and an attempt
+depends on nothing but the lesson.
 - A new lesson starts from the beginning, with the seed and the settings that were asked for, and
   the defaults for the rest.
 - `--load` starts the lesson that its file holds, and changes only a gain, a lead or a smoothing
@@ -173,31 +176,33 @@ attempt depends on nothing else.
   fingerprint is always refused.
 - `--save` writes the lesson as its last attempt left it, to the file that was named. That's tried
   even if the output failed. If the run made no attempt, it's the lesson as its nudge left it.
-- The proof is about one build, and stops at the lesson. What's drawn, reading the options, saving
-  at a signal and resuming in a later build are only tested.
+- Saving at a signal, and resuming in a later build, are only tested.
 
 **A nudge acts once.** A run nudges its lesson just once, before any attempt or save. At every tick,
 the left shoulder's command moves by the whole angle, or stops at the motor's limit. The other
 joints' commands, the copybook, the seed, the settings and the earlier errors stay as they were, and
-a nudge of 0 changes nothing. Reading the angle, and taking 0 when none is given, are only tested.
+a nudge of 0 changes nothing. That the angle is 0 when none is given, and that it's rightly turned
+from radians into the motor's units, are only tested.
 
-**The `--save` path is tried first, and its file changes only when the lesson stops.**
+**The `--save` path is tried first, and the table is saved only when the lesson stops.**
 - The path is tried after any table has been loaded, and no attempt is made or shown until it has
   passed. If it fails, the exit code is 1 and nothing is saved. Which paths pass is only tested.
-- Trying it completes no save, except one of no bytes to something that was just seen not to be a
-  plain file, such as a device. That the abandoned save leaves no trace is only tested.
+- The path is tried by starting a save that's never finished. Something that isn't a plain file,
+  such as a device, may get an empty write instead. That the trial leaves your file as it was, and
+  no other file behind, is only tested.
 - The table is saved at most once, after the lesson has stopped, and no attempt follows that.
 
 **A damaged table file is refused.**
 - That's proved if any one byte of a good file is changed, and if a file that this version saved is
   cut short anywhere, or has anything added to its end.
-- Loading gives the verdict that the whole file deserves, even where it stops reading early, so long
-  as the file doesn't change meanwhile. After a refusal, no attempt is made and nothing is saved.
+- Loading may stop reading early, but it accepts or refuses a file just as if it had read it all, so
+  long as the file doesn't change meanwhile.
+- After a refusal, no attempt is made and nothing is saved.
 - No bytes can crash the code that decodes a file.
 
 The compiler also checks that nothing is allocated during a stroke, by the firmware or the
-simulation, or during a correction, and that the firmware uses no port but the arms, and doesn't
-call the simulation of the machine or its joints.
+simulation, or during a correction. In both, the firmware can reach nothing outside itself but the
+arms' motors and sensors, and it never calls the simulation directly.
 
 ## What's only tested
 - With the defaults, the error falls, and settles at a floor that slack and noise set. That it stays
