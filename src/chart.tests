@@ -39,3 +39,9 @@ test "the scale moves up a decade once any error has been over 20 mm" {
   expect draw(errors, 16, 6)[..4]
     == [" 100┤           ", "  10┤           ", "   1┤⠤⠤⠤⠤⠤⠤⠤⠤⠤⠤⠤", " 0.1┤           "]
 }
+
+test "a disturbance shows at once, and still shows once it has passed" {
+  var errors = List.filled(each(301, 330, 400), u32(100))
+  errors[300] = 4291
+  expect draw(errors, 19, 14)[1] == "    │          ⢠   "
+}
