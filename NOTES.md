@@ -20,11 +20,13 @@
    one.
 10. No allowed settings crash the program or command a motor past its limits, however unstable the
     learning.
-11. With the default settings, a lesson learns and looks exactly as it did before there were any.
+11. With the default settings, a lesson learns and looks exactly as it did before there were any,
+    but for the chart's dots.
 12. A nudge acts once: a nudged lesson that's saved and then resumed matches one that ran on
     uninterrupted.
 13. With no nudge, or a nudge of 0, a lesson learns, looks and is saved exactly as it was before
-    there were nudges.
+    there were nudges, but for the chart's dots.
+14. Every attempt so far has a dot in the chart, in its column and at its height.
 
 ## Other rules
 - A pipe or a file gets every attempt in turn, as plain text laid out for 80 by 24. A terminal shows
@@ -36,6 +38,10 @@
 - The chart runs from 10 mm down to 0.01, or from 100 down to 0.1 once any attempt has had an rms
   over 20.000 mm, even before the lesson was resumed. An error that's off the scale is drawn at its
   edge.
+- The chart's columns of dots end at evenly spaced attempts, rounded down, from the axis's first to
+  its last. Each stands for its own end and every attempt since the previous column's, and is drawn
+  as soon as one of those has been made. It's the shortest unbroken run of dots that covers the
+  heights of those made so far, and comes within one dot of the previous column's last attempt.
 - A gain, a slack or a noise is written in plain digits, with no sign or exponent. `.5` and `1.` are
   decimals. Places are counted as they're written, so 0.5000 isn't a gain, and nor is 1500/1000.
 - A nudge may have one minus sign, as in `-.5` or `-0`, but no plus sign.

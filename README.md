@@ -13,11 +13,11 @@ first attempt is a scrawl, about 10 mm off. This is its 300th:
 │        ⢀⡴⠏    ⣠⡾⠃ ⣠⡿⠁⢀⣴⠟ ⢀⣴⠏  ⣠⣞⡵⠚⢁⡄    ⣠⡾⠋⢀⡼⠥⢶⡿⠁⢀⣴⠋ ⣠   │ rms by attempt
 │   ⡴⠒⠒⣲⣴⠛⠁  ⢀⡠⣺⠟⣀⡴⢪⡟⣀⡴⣿⠋⣠⢴⡿⠃⣀⡤⣾⠏⢁⡤⠖⠁  ⣠⠴⢫⡟⢁⡠⠊ ⣰⠏⣀⢴⡿⣃⠔⠋⠁   │  10┤⢢
 │   ⠓⠒⠋⠁⠈⠛⠒⠒⠚⠉ ⠉⠉⠁ ⠉⠉⠁ ⠉⠉⠁⠈⠉⠉  ⠈⠉⠁    ⠈⠁ ⠈⠋⠉   ⠉⠉⣡⡟⠋⠁      │    │⢸
-│                                             ⣀⢴⡿⠋         │    │⢸
-│                    ⣀⣀              ⣀⡀     ⣠⠞⣡⠟⠁          │   1┤ ⢇
-│                  ⣠⠞⢡⠏            ⣠⠋⡱⠃    ⣜⣡⠞⠃            │    │  ⢣⡀
-│                ⢀⡼⢃⠔⠁   ⢀⡤  ⢠⡄  ⢠⠞⣡⠞⠁                     │    │   ⠈⠦⢄
-│               ⣠⢟⠕⠁ ⠚⠃⣀⣠⣟⣁⣀⣰⣟⣀ ⣴⡯⠞⠁                       │ 0.1┤      ⠓⠑⠤⠢⠄
+│                                             ⣀⢴⡿⠋         │    │⢸⡀
+│                    ⣀⣀              ⣀⡀     ⣠⠞⣡⠟⠁          │   1┤ ⢧
+│                  ⣠⠞⢡⠏            ⣠⠋⡱⠃    ⣜⣡⠞⠃            │    │  ⢳⣀
+│                ⢀⡼⢃⠔⠁   ⢀⡤  ⢠⡄  ⢠⠞⣡⠞⠁                     │    │   ⠉⠦⣤⣀
+│               ⣠⢟⠕⠁ ⠚⠃⣀⣠⣟⣁⣀⣰⣟⣀ ⣴⡯⠞⠁                       │ 0.1┤      ⠛⠻⠷⠷⠷
 │             ⢀⣴⠟⠁ ⣰⠆ ⢀⣼⠋ ⢀⣼⠃ ⢠⡾⠋⠁ ⣠⠶⣲                     │    │
 │           ⢀⣴⡿⠁ ⣠⡾⠋⢀⣠⡿⠁⢀⣴⡟⠁⢀⣴⠟  ⣠⣾⠵⠊⣁⠤    ⢠⠖⠋⠉⠙⢲⡀         │    │
 │        ⢀⡤⠚⢡⣟⣠⠴⢪⣿⣁⠴⢫⣟⣠⠴⢻⣟⣠⠖⣽⣋⣠⠴⢺⣏⣠⠴⠚⠁     ⠛⠤⠴⠂ ⣼⠁         │0.01┤
@@ -26,6 +26,9 @@ first attempt is a scrawl, about 10 mm off. This is its 300th:
 │     ⠁                                                    │
 ╰──────────────────────────────────────────────────────────╯
 ```
+
+The chart leaves no attempt out. Where several share a column of dots, it covers all their heights,
+so even one bad attempt in a long lesson shows.
 
 ## Running it
 It needs a terminal whose font has braille, and draws larger in a larger window.
@@ -215,6 +218,8 @@ arms' motors and sensors, and it never calls the simulation directly.
 - The experiments above run as they're shown, and give those figures (test/experiments.sh).
 - A table from an earlier build resumes exactly. The fingerprint would miss a change that doesn't
   show in two attempts, so a test also holds a 300-attempt lesson to the first version's result.
+- Every attempt has a dot in the chart, in its column and at its height. Generated lessons, at many
+  sizes of chart, are compared dot for dot with a slow model.
 - The physics, the filters, the marking, the display, `--csv`, the options and the speed.
 - A file in the first format, which has no size, is refused if it's cut short or extended.
   A good one loads, however long its lesson was.

@@ -31,14 +31,25 @@ pub fn draw(errors: [u32], columns: Size, rows: Size) -> List<Text> {
   var span = first_span
   while span < errors.size { span *= 2 }
 
-  // Each column of dots shows one attempt, and is joined to the column before it.
-  var previous: Int? = none
+  // Each column of dots covers the attempts since the previous column's last, and is joined to that
+  // one. If there are more columns than attempts, neighbors may end at the same attempt.
+  var previous_last = -1
   for x in 0..plot.width() {
-    error = errors.get(x * (span - 1) / (plot.width() - 1)) else break
-    y = height_of(error, scale, decade_rows, plot.height())
-    from = previous else y
-    for between in min(from + 1, y)..=max(from - 1, y) { plot.dot(x, between) }
-    previous = y
+    last = x * (span - 1) / (plot.width() - 1)
+    first = min(previous_last + 1, last)
+    made = errors[min(first, errors.size)..min(last + 1, errors.size)]
+    (some(least), some(most)) = (made.min(), made.max()) else break
+
+    var top = height_of(most, scale, decade_rows, plot.height())
+    var bottom = height_of(least, scale, decade_rows, plot.height())
+    if errors.get(previous_last) is some(error) {
+      joined = height_of(error, scale, decade_rows, plot.height())
+      top = min(top, joined + 1)
+      bottom = max(bottom, joined - 1)
+    }
+
+    for y in top..=bottom { plot.dot(x, y) }
+    previous_last = last
   }
 
   var lines = List.filled_by(plot.rows, row => {

@@ -33,11 +33,11 @@ test "the scale moves up a decade once any error has been over 20 mm" {
   expect labels_of([20_000, 100]) == ["10", "1", "0.1", "0.01"]
   expect labels_of([20_001, 100]) == ["100", "10", "1", "0.1"]
 
-  // This attempt falls between two columns of dots, so it counts though it isn't drawn.
+  // This attempt counts, and is drawn, though no column of dots ends at it.
   var errors = List.filled(400, u32(1000))
   errors[1] = 20_001
   expect draw(errors, 16, 6)[..4]
-    == [" 100┤           ", "  10┤           ", "   1┤⠤⠤⠤⠤⠤⠤⠤⠤⠤⠤⠤", " 0.1┤           "]
+    == [" 100┤           ", "  10┤⢸          ", "   1┤⠼⠤⠤⠤⠤⠤⠤⠤⠤⠤⠤", " 0.1┤           "]
 }
 
 test "a disturbance shows at once, and still shows once it has passed" {

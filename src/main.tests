@@ -727,3 +727,110 @@ test "a lesson that stops before an attempt saves its nudge, up to the limit" wi
     expect run_command("-n 2 --load stopped") == run_command("-n 2 --nudge 0.5")
   })
 }
+
+const chart_at_25 = """
+    10┤⠒⡄
+      │ ⠈⠢⡀
+      │   ⠈⠑⠒⠤⠤⣀⣀⡀
+     1┤          ⠈⠉⠑⠒
+      │
+      │
+   0.1┤
+      │
+      │
+  0.01┤
+      └──────────────
+       1           25
+  """
+
+const chart_at_26 = """
+    10┤⢢
+      │ ⢣
+      │  ⠑⠤⣄⡀
+     1┤     ⠉⠑⠂
+      │
+      │
+   0.1┤
+      │
+      │
+  0.01┤
+      └──────────────
+       1           50
+  """
+
+const chart_at_nudge = """
+    10┤⢢
+      │⢸         ⢠
+      │⢸⡀        ⢸
+     1┤ ⢧        ⢸
+      │  ⢳⣀      ⢸
+      │   ⠉⠦⣤⣀   ⢸
+   0.1┤      ⠛⠻⠷⠷⠿
+      │
+      │
+  0.01┤
+      └──────────────
+       1          400
+  """
+
+const chart_after_nudge = """
+    10┤⢢
+      │⢸         ⢠
+      │⢸⡀        ⢸
+     1┤ ⢧        ⢸
+      │  ⢳⣀      ⢸
+      │   ⠉⠦⣤⣀   ⢸⡴
+   0.1┤      ⠛⠻⠷⠷⠿
+      │
+      │
+  0.01┤
+      └──────────────
+       1          400
+  """
+
+const chart_at_largest_nudge = """
+   100┤
+      │          ⢠
+      │          ⢸
+    10┤⢢         ⢸
+      │⢸         ⢸
+      │⢸⡀        ⢸
+     1┤ ⢧        ⢸
+      │  ⢳⣀      ⢸
+      │   ⠉⠦⣤⣀   ⢸
+   0.1┤      ⠛⠻⠷⠷⠿
+      └──────────────
+       1          400
+  """
+
+// Runs a command, and compares the chart in each of its pictures.
+fn expect_charts(command: Str, charts: [Text]) {
+  result = run_command(command)
+  expect result.exit_code == 0 and result.stderr == ""
+  pictures = result.stdout.split_text("rms by attempt\n").list()
+  expect pictures[1..].map(picture => picture.lines()[..12].map(beside_paper).join("\n")) == charts
+}
+
+fn beside_paper(line: Str) -> Text {
+  var rest = ""
+  for char in line.char_list()[60..] { rest.push_char(char) }
+  rest
+}
+
+test "the chart shows a nudge at once, and keeps it after the recovery" with scenarios {
+  set_time_limit(120s)
+  with_tool(() => {
+    _ = run_command("--csv -n 24 --save my.table")
+    expect_charts("-n 2 --pause 0s --load my.table --save my.table", [chart_at_25, chart_at_26])
+    _ = run_command("--csv -n 274 --load my.table --save settled.table")
+    expect_charts("-n 1 --load settled.table --gain 1/2 --nudge 0.05 --save nudged.table", [
+      chart_at_nudge,
+    ])
+    _ = run_command("--csv -n 28 --load nudged.table --save nudged.table")
+    expect_charts("-n 1 --load nudged.table", [chart_after_nudge])
+    expect_charts("-n 1 --load settled.table --nudge 0.5", [chart_at_largest_nudge])
+    expect_csv("-n 5 --load settled.table --gain 0", [
+      "301,0.106,0.560", "302,0.105,0.548", "303,0.102,0.455", "304,0.092,0.303", "305,0.092,0.303",
+    ])
+  })
+}
