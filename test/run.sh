@@ -23,8 +23,7 @@ timeout --preserve-status 2 "$PROGRAM" -n 1000000 --csv --save stopped.table > s
 [ "$code" = 143 ]
 next=$("$PROGRAM" -n 1 --csv --load stopped.table | tail -n 1 | cut -d , -f 1)
 printed=$(tail -n 1 stopped.csv | cut -d , -f 1)
-# The signal may fall between an attempt and its line.
-[ "$next" = $((printed + 1)) ] || [ "$next" = $((printed + 2)) ]
+[ "$next" = $((printed + 1)) ]
 
 # Lost output is reported, and the table is the same as with pictures.
 for csv in "" --csv; do
