@@ -4,6 +4,9 @@
 - `--nudge` is to add its angle at every tick, but that can take a command past its motor's limit.
   Rule 1 comes first, so such a command stops at the limit, and the lesson goes on with no warning.
   Should the student be told?
+- How long may a reader take nothing before it counts as stalled? It gets three seconds after the
+  save, so that the program ends about five seconds after a signal at most. One that's slower than
+  that, with a full pipe, misses the last attempt.
 
 ## Rules that always hold
 1. The motors are never commanded past their limits, whatever the sensors say.
@@ -27,6 +30,8 @@
 13. With no nudge, or a nudge of 0, a lesson learns, looks and is saved exactly as it was before
     there were nudges, but for the chart's dots.
 14. Every attempt so far has a dot in the chart, in its column and at its height.
+15. While its output is being read, a lesson that's stopped by a signal and resumed prints every
+    attempt exactly once. A signal still stops and saves a lesson whose reader has stalled.
 
 ## Other rules
 - A pipe or a file gets every attempt in turn, as plain text laid out for 80 by 24. A terminal shows
@@ -63,6 +68,8 @@
   reported at once.
 - The table is saved once, when the lesson stops: at its end, at SIGINT, SIGTERM or SIGHUP, or when
   the output fails. A closed pipe ends it quietly, with 141.
+- After a signal, the table is saved first, and then whatever is left of the last attempt is printed.
+  If that save fails, nothing more is printed but the reason.
 - `--save` replaces whatever its file held. If two lessons save to one file, the later save wins.
 - Resuming with another seed, slack or noise than the table's is refused, with exit code 2. Another
   gain, lead or smoothing first acts in the correction after the next attempt, and is the one saved.

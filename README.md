@@ -43,6 +43,11 @@ Ctrl-C stops the lesson, and `--save` still saves it. The exit code is 1 for a t
 or can't be read or saved, 2 for a wrong option, and 3 if output was lost. After a signal it's the
 signal's, such as 130, even if the save then failed, which is reported on stderr.
 
+After SIGINT, SIGTERM or SIGHUP, the last attempt that's printed is whole, and is the last one saved.
+So the output of a stopped lesson and of its resumption has every attempt exactly once. A reader
+that's behind gets three seconds after the save to make room for that attempt. If it doesn't, it
+counts as stalled, and the attempt is saved but may be missing or cut short, as when output is lost.
+
 A `--save` path that can't be used is refused before the first attempt, and missing folders aren't
 made. What can't be foreseen, such as a full disk, is reported when the lesson stops, and the lesson
 is lost. That also goes for a few odd places, such as a link to a file in /sys, or to someone else's
@@ -220,6 +225,8 @@ arms' motors and sensors, and it never calls the simulation directly.
   show in two attempts, so a test also holds a 300-attempt lesson to the first version's result.
 - Every attempt has a dot in the chart, in its column and at its height. Generated lessons, at many
   sizes of chart, are compared dot for dot with a slow model.
+- A lesson that a signal stops prints just the attempts that it saves, and one whose reader has
+  stalled is still saved. That's tried with files, pipes and terminals (test/stopping.py).
 - The physics, the filters, the marking, the display, `--csv`, the options and the speed.
 - A file in the first format, which has no size, is refused if it's cut short or extended.
   A good one loads, however long its lesson was.

@@ -218,6 +218,14 @@ fn save(file: Path, practice: Lesson) {
 
 fn report_unsaved(error: io.Error) -> u8 { io.report(1, "copperplate: can't save {error}") }
 
+fn report_lost_output(error: io.Error) -> u8 {
+  match error.reason {
+    :canceled => 0  // The program is about to end by its signal.
+    :closed => closed_pipe_code
+    else => io.report(3, "copperplate: output was lost: {error}")
+  }
+}
+
 // Returns none unless the output is a terminal that can redraw.
 fn terminal_window() -> Window? {
   if terminal.palette(:output) is :plain { return none }
@@ -227,15 +235,30 @@ fn terminal_window() -> Window? {
   }
 }
 
+// What a signal kept from being printed.
+data Unprinted { rest: List<u8> }
+
+// Prints as `io.write_stdout` does, but after a signal it says what's left, so that no byte need be
+// lost or printed twice. Text that has begun to go out first gets two seconds to finish.
+fn print_attempt(text: Str) fails Unprinted | io.Error {
+  match Stdout.write_unbuffered(text, more_ms: 2000) {
+    :done => {}
+    :canceled | :timed_out => fail Unprinted { rest: text.bytes }
+    :torn(written) => fail Unprinted { rest: text.bytes[written..] }
+    :failed(reason) => fail io.error("standard output", reason)
+    :malformed => fail io.error("standard output", :other)
+  }
+}
+
 // A terminal shows each attempt in place of the last, and a pipe gets them one after another.
 fn show_next_attempt(edit practice: Lesson) {
   attempt = practice.attempt()
   if terminal_window() is some(window) {
-    io.write_stdout(
+    print_attempt(
       display.redraw(display.frame(attempt, practice.history, practice.settings, window))
     )
   } else {
-    io.write_stdout(
+    print_attempt(
       display.frame(attempt, practice.history, practice.settings, Window {}).join("\n") + "\n"
     )
   }
@@ -246,7 +269,7 @@ fn show_next_attempt(edit practice: Lesson) {
 fn list_next_attempt(edit practice: Lesson, is_first: Bool) {
   attempt = practice.attempt()
   heading = if is_first { display.csv_heading } else { "" }
-  io.write_stdout(heading + display.csv_line(attempt, practice.history.size))
+  print_attempt(heading + display.csv_line(attempt, practice.history.size))
 }
 
 fn teach(edit practice: Lesson, options: Options) {
@@ -318,6 +341,7 @@ fn run(options: Options, choices: Choices, nudge: Nudge) -> u8 {
 
   claim before Lesson.attempt(_) { options.save is none or save_path.check returned _ }
   claim before io.write_stdout(_) { options.save is none or save_path.check returned _ }
+  claim before print_attempt(_) { options.save is none or save_path.check returned _ }
   claim if save_path.check failed _ { result == 1 and save never called }
 
   // The lesson is saved once, and only when it has stopped.
@@ -345,17 +369,22 @@ fn run(options: Options, choices: Choices, nudge: Nudge) -> u8 {
   practice.nudge(nudge)
 
   // What was learned is saved even if the lesson is interrupted, or couldn't be shown.
-  var exit_code: u8 = 0
+  var exit_code: u8 = 0, unprinted = List<u8>()
   teach(edit practice, options) catch e {
-    exit_code = match e.reason {
-      :canceled => 0  // The program is about to end by its signal.
-      :closed => closed_pipe_code
-      else => io.report(3, "copperplate: output was lost: {e}")
+    match e {
+      Unprinted(left) => unprinted = left.rest
+      io.Error(error) => exit_code = report_lost_output(error)
     }
   }
 
   if options.save is some(file) {
     as_cleanup(() => save(file.path(), practice)) catch e { return report_unsaved(e) }
+  }
+
+  // The last attempt is in the table, so a resumed lesson won't print it. This follows the save so
+  // that a reader who has stalled can't put the lesson at risk.
+  if not unprinted.is_empty() {
+    tasks.uncanceled(3s, () => io.write_stdout(unprinted)) catch e { return report_lost_output(e) }
   }
 
   exit_code
