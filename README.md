@@ -99,14 +99,14 @@ A nudge isn't a setting. `--save` saves whatever remains of it in the table, and
 nudged again only if `--nudge` is given again.
 
 ## Four experiments
-**A higher gain learns faster, but settles higher.**
+**A higher gain learns faster, but doesn't settle.**
 
     tmp/copperplate --csv > tmp/usual.csv
     tmp/copperplate --csv --gain 0.35 > tmp/eager.csv
 
 Plot both on a log scale. The eager lesson is under 1 mm by attempt 17, where the usual one takes
 28. But it also copies more of each attempt's noise into its table, so its last hundred attempts
-average 0.15 mm, against 0.10.
+average 0.15 mm, against 0.10. It only levels off there, and then creeps up (see "Longer lessons").
 
 **Without the lead, learning goes unstable.**
 
@@ -136,7 +136,20 @@ So the floor isn't the machine's alone: learn quickly at first, and gently at th
 The nudge takes the error from 0.098 mm to 4.291 in both. Each correction then removes about the
 gain's share of it, so the next attempt is 3.575 mm off with the usual 1/6, and 2.142 with 1/2. The
 gentle lesson is back under 0.25 mm at attempt 318, and the brisk one at 306. But the brisk one
-settles higher: its last hundred attempts average 0.21 mm, against 0.09.
+levels off higher: its last hundred attempts average 0.21 mm, against 0.09. Then it too creeps up.
+
+## Longer lessons
+A lesson of 20,000 attempts takes about two minutes. Each figure here averages a hundred attempts.
+
+**The higher gains level off, and then creep up.**
+
+    tmp/copperplate --csv -n 20000 --gain 0.35 > tmp/eager_long.csv
+    tmp/copperplate --csv --save tmp/settled.table > tmp/settled.csv
+    tmp/copperplate --csv -n 20000 --load tmp/settled.table --nudge 0.05 --gain 1/2 > tmp/brisk_long.csv
+
+At 0.35, the error is still 0.15 mm after 5,000 attempts, but it's 0.34 after 20,000, and with
+`-n 60000` it reaches 1.13. At 1/2, it's 0.74 after 5,000 and 1.50 after 20,000. The usual gain stays
+at about 0.1 mm. So even a long level stretch doesn't show that a learning rule is stable.
 
 ## How it works
 Two arms meet at the pen, and a third joint presses the nib to swell the downstrokes. Each joint is
@@ -220,7 +233,8 @@ arms' motors and sensors, and it never calls the simulation directly.
 - No allowed settings crash the simulation or the display. That's tried at the ends of the ranges,
   and with generated settings.
 - A new gain, lead or smoothing first acts after the next attempt.
-- The experiments above run as they're shown, and give those figures (test/experiments.sh).
+- The experiments above run as they're shown, and give those figures (test/experiments.sh, and for
+  the longer lessons, slow/drift.sh).
 - A table from an earlier build resumes exactly. The fingerprint would miss a change that doesn't
   show in two attempts, so a test also holds a 300-attempt lesson to the first version's result.
 - Every attempt has a dot in the chart, in its column and at its height. Generated lessons, at many

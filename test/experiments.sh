@@ -4,7 +4,7 @@ set -eu
 
 mkdir tmp
 ln -s "$PROGRAM" tmp/copperplate
-sed -n '/^## Four experiments/,/^## How/s/^    //p' "$(dirname "$0")/../README.md" > commands
+sed -n '/^## Four experiments/,/^## Longer lessons/s/^    //p' "$(dirname "$0")/../README.md" > commands
 sh -e commands > pictures.txt
 
 first_under() { awk -F , -v mm="$1" 'NR > 1 && $2 < mm { print $1; exit }' "tmp/$2.csv"; }
