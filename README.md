@@ -82,6 +82,10 @@ whole ticks of 0.2ms, and slack and noise have up to six places. Only the defaul
 settle. An unstable lesson plays to its end, and a sensor that's pushed past 1.2 radians reads its
 limit. Each picture ends with its settings, unless they're all the defaults.
 
+`--gain 0` doesn't freeze a table. Whatever the gain, each correction also smooths the table lightly,
+so that tremors can't build up. With no gain, nothing puts back what that rubs away, so a settled
+lesson fades from 0.10 mm to 1.08 in 3,000 attempts.
+
 A table file holds its settings, and a resumed lesson keeps each one that isn't given again. A new
 gain, lead or smoothing first acts in the correction after the next attempt. Tables from earlier
 versions load with the defaults, but those versions refuse the tables that this one saves.

@@ -24,3 +24,7 @@ awk '$NF == "mm" && $(NF - 2) == "rms" { print ++attempt, $(NF - 1) }' pictures.
 [ "$(rms_at 302 gentle) $(rms_at 302 brisk)" = "3.575 2.142" ]
 [ "$(first_under 0.25 gentle) $(first_under 0.25 brisk)" = "318 306" ]
 [ "$(floor_of brisk) $(floor_of gentle)" = "0.21 0.09" ]
+
+# README.md also says that with no gain, a settled table fades.
+tmp/copperplate --csv -n 3000 --load tmp/settled.table --gain 0 > tmp/faded.csv
+[ "$(floor_of settled) $(floor_of faded)" = "0.10 1.08" ]
