@@ -67,9 +67,10 @@
   reported when the lesson stops, with exit code 1. A disk that can't even take an empty file is
   reported at once.
 - The table is saved once, when the lesson stops: at its end, at SIGINT, SIGTERM or SIGHUP, or when
-  the output fails. A closed pipe ends it quietly, with 141.
-- After a signal, the table is saved first, and then whatever is left of the last attempt is printed.
-  If that save fails, nothing more is printed but the reason.
+  the output fails. A closed pipe ends it quietly, with 141. A second SIGINT forces the stop, and
+  waits for neither the save nor the reader.
+- After a signal, the table is saved first, and then whatever is left of the last attempt is
+  printed. If that save fails, nothing more is printed but the reason.
 - `--save` replaces whatever its file held. If two lessons save to one file, the later save wins.
 - Resuming with another seed, slack or noise than the table's is refused, with exit code 2. Another
   gain, lead or smoothing first acts in the correction after the next attempt, and is the one saved.

@@ -39,14 +39,22 @@ It needs a terminal whose font has braille, and draws larger in a larger window.
     tmp/copperplate -n 20 --seed 7 --save tmp/my.table
     tmp/copperplate -n 80 --load tmp/my.table            # attempts 21 to 100
 
-Ctrl-C stops the lesson, and `--save` still saves it. The exit code is 1 for a table that's refused
-or can't be read or saved, 2 for a wrong option, and 3 if output was lost. After a signal it's the
-signal's, such as 130, even if the save then failed, which is reported on stderr.
+Ctrl-C stops the lesson, and `--save` still saves it, unless you force the stop. A second Ctrl-C or
+SIGINT, 200 ms or more after the first signal, ends the program at once, and loses the lesson if it
+hasn't been saved yet. The save usually takes an instant, but a terminal that has stopped reading
+can hold it up for two seconds. Left alone, the lesson is then saved, and the program ends about
+five seconds after the signal. That's its limit, so a disk that needs longer to save loses the
+lesson too.
 
-After SIGINT, SIGTERM or SIGHUP, the last attempt that's printed is whole, and is the last one saved.
-So the output of a stopped lesson and of its resumption has every attempt exactly once. A reader
-that's behind gets three seconds after the save to make room for that attempt. If it doesn't, it
-counts as stalled, and the attempt is saved but may be missing or cut short, as when output is lost.
+The exit code is 1 for a table that's refused or can't be read or saved, 2 for a wrong option, and 3
+if output was lost. After a signal it's the signal's, such as 130, even if the save then failed,
+which is reported on stderr.
+
+After SIGINT, SIGTERM or SIGHUP, the last attempt that's printed is whole, and is the last one
+saved. So the output of a stopped lesson and of its resumption has every attempt exactly once. A
+reader that's behind gets three seconds after the save to make room for that attempt. If it doesn't,
+it counts as stalled, and the attempt is saved but may be missing or cut short, as when output is
+lost.
 
 A `--save` path that can't be used is refused before the first attempt, and missing folders aren't
 made. What can't be foreseen, such as a full disk, is reported when the lesson stops, and the lesson
@@ -82,9 +90,9 @@ whole ticks of 0.2ms, and slack and noise have up to six places. Only the defaul
 settle. An unstable lesson plays to its end, and a sensor that's pushed past 1.2 radians reads its
 limit. Each picture ends with its settings, unless they're all the defaults.
 
-`--gain 0` doesn't freeze a table. Whatever the gain, each correction also smooths the table lightly,
-so that tremors can't build up. With no gain, nothing puts back what that rubs away, so a settled
-lesson fades from 0.10 mm to 1.08 in 3,000 attempts.
+`--gain 0` doesn't freeze a table. Whatever the gain, each correction also smooths the table
+lightly, so that tremors can't build up. With no gain, nothing puts back what that rubs away, so a
+settled lesson fades from 0.10 mm to 1.08 in 3,000 attempts.
 
 A table file holds its settings, and a resumed lesson keeps each one that isn't given again. A new
 gain, lead or smoothing first acts in the correction after the next attempt. Tables from earlier
@@ -152,8 +160,8 @@ A lesson of 20,000 attempts takes about two minutes. Each figure here averages a
     tmp/copperplate --csv -n 20000 --load tmp/settled.table --nudge 0.05 --gain 1/2 > tmp/brisk_long.csv
 
 At 0.35, the error is still 0.15 mm after 5,000 attempts, but it's 0.34 after 20,000, and with
-`-n 60000` it reaches 1.13. At 1/2, it's 0.74 after 5,000 and 1.50 after 20,000. The usual gain stays
-at about 0.1 mm. So even a long level stretch doesn't show that a learning rule is stable.
+`-n 60000` it reaches 1.13. At 1/2, it's 0.74 after 5,000 and 1.50 after 20,000. The usual gain
+stays at about 0.1 mm. So even a long level stretch doesn't show that a learning rule is stable.
 
 ## How it works
 Two arms meet at the pen, and a third joint presses the nib to swell the downstrokes. Each joint is
@@ -244,7 +252,8 @@ arms' motors and sensors, and it never calls the simulation directly.
 - Every attempt has a dot in the chart, in its column and at its height. Generated lessons, at many
   sizes of chart, are compared dot for dot with a slow model.
 - A lesson that a signal stops prints just the attempts that it saves, and one whose reader has
-  stalled is still saved. That's tried with files, pipes and terminals (test/stopping.py).
+  stalled is still saved. That's tried with files, pipes and terminals (test/stopping.py), and so is
+  a second SIGINT.
 - The physics, the filters, the marking, the display, `--csv`, the options and the speed.
 - A file in the first format, which has no size, is refused if it's cut short or extended.
   A good one loads, however long its lesson was.

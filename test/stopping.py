@@ -13,11 +13,16 @@ import sys
 import time
 from concurrent.futures import ThreadPoolExecutor
 from pathlib import Path
-from signal import SIGHUP, SIGINT, SIGTERM
+from signal import SIG_DFL, SIGHUP, SIGINT, SIGTERM, signal as set_handler
 from tempfile import mkdtemp
 
 PROGRAM = os.environ["PROGRAM"]
 FIGURES, PICTURES = "--csv", "--pause=0s"
+SIGNALS = [SIGINT, SIGTERM, SIGHUP]
+
+# After a shell's & or nohup a signal is ignored, and the lessons would inherit that.
+for each in SIGNALS:
+    set_handler(each, SIG_DFL)
 
 
 class Lesson:
@@ -126,6 +131,16 @@ def departed_reader(lesson, signal):
     assert lesson.uninterrupted().startswith(lesson.printed)
 
 
+def forced_stop(lesson, signal):
+    """A second SIGINT ends the program without waiting for the reader."""
+    lesson.fill_output()
+    lesson.process.send_signal(signal)
+    time.sleep(0.5)
+    lesson.process.send_signal(SIGINT)
+    lesson.deadline = time.monotonic() + 3
+    assert lesson.end(is_reading=False) == -SIGINT
+
+
 def passes(case):
     (scene, output), mode, signal = case
     with Lesson(output, mode) as lesson:
@@ -143,6 +158,9 @@ scenes = [
     *itertools.product([prompt_reader, late_reader, stalled_reader], ["pipe", "terminal"]),
     (departed_reader, "pipe"),
 ]
-cases = itertools.product(scenes, [FIGURES, PICTURES], [SIGINT, SIGTERM, SIGHUP])
+cases = [
+    *itertools.product(scenes, [FIGURES, PICTURES], SIGNALS),
+    ((forced_stop, "terminal"), PICTURES, SIGINT),
+]
 with ThreadPoolExecutor(6) as pool:
     sys.exit(not all(list(pool.map(passes, cases))))
