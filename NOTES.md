@@ -1,9 +1,6 @@
 # Notes
 
 ## Open questions
-- `--nudge` is to add its angle at every tick, but that can take a command past its motor's limit.
-  Rule 1 comes first, so such a command stops at the limit, and the lesson goes on with no warning.
-  Should the student be told?
 - How long may a reader take nothing before it counts as stalled? It gets three seconds after the
   save, so that the program ends about five seconds after a signal at most. One that's slower than
   that, with a full pipe, misses the last attempt.
@@ -50,6 +47,7 @@
 - A gain, a slack or a noise is written in plain digits, with no sign or exponent. `.5` and `1.` are
   decimals. Places are counted as they're written, so 0.5000 isn't a gain, and nor is 1500/1000.
 - A nudge may have one minus sign, as in `-.5` or `-0`, but no plus sign.
+- A nudge that's cut short at a motor's limit gives no warning.
 - If a nudged lesson stops before its first attempt, as when its terminal is lost, the table that's
   saved has the whole nudge. So it too is resumed without `--nudge`.
 - A time that isn't whole ticks is refused, however near it is, and is never rounded.
