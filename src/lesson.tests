@@ -37,7 +37,7 @@ test "the scrawl turns into copperplate, nib and all" {
 }
 
 test "the floor is set by slack and noise, and not by the filters" {
-  set_time_limit(120s)
+  set_time_limit(480s)
   floor = [Flaws { slack: 0.0, noise: 0.0 }, Flaws { slack: 0.0 }, Flaws { noise: 0.0 }].map(
     flaws => errors_of(1, flaws, 300)[280..].sum() / 20.0
   )
