@@ -834,3 +834,73 @@ test "the chart shows a nudge at once, and keeps it after the recovery" with sce
     ])
   })
 }
+
+const help_text: Str = embed "golden/help.txt"
+const retuned_picture: Str = embed "golden/retuned_picture.txt"
+
+test "--help lists every option" with scenarios {
+  with_tool(() => {
+    expect run_command("--help") == CommandResult { exit_code: 0, stdout: help_text }
+  })
+}
+
+test "a table replaces what its file held, and resumes with the largest seed" with scenarios {
+  with_tool(() => {
+    write_file("notes.txt", "Week 1\n")
+    expect_csv(
+      "-n 3 --seed 18446744073709551615 --slack 0.05 --noise 0 --gain .5 --save notes.txt",
+      ["1,12.022,26.332", "2,6.407,14.825", "3,5.188,11.473"],
+    )
+    expect run_command("-n 1 --load notes.txt --lead 0.1s --smoothing 0.2ms --save notes.txt")
+      == CommandResult { exit_code: 0, stdout: retuned_picture }
+    expect_no_lesson(
+      "--csv -n 2 --load notes.txt --noise 0.003 --slack 0.02 --save notes.txt",
+      2,
+      "that lesson's slack is 0.05",
+    )
+    expect_csv("--attempts 2 --load notes.txt", ["5,3.497,7.901", "6,2.815,6.751"])
+  })
+}
+
+test "a table that's missing is reported, and nothing is saved" with scenarios {
+  with_tool(() => {
+    expect_no_lesson(
+      "--load missing.table --save my.table",
+      1,
+      `can't load "missing.table": no such file or folder`,
+    )
+  })
+}
+
+test "a signature with no table after it is refused, in either format" with scenarios {
+  file =
+    each("copperplate table 2\nabc", "copperplate table\nThe rest of this file was overwritten.\n")
+  with_tool(() => expect_refused(file, "it's damaged, as its checksum doesn't match"))
+}
+
+test "the first wrong setting is the one reported, and a wrong nudge comes last" with scenarios {
+  with_tool(() => {
+    var given = ""
+    for name in ["--nudge", "--noise", "--slack", "--smoothing", "--lead", "--gain"] {
+      given.add(" {name} 9")
+      expect run_command(given.trim()).stderr.starts_with("copperplate: {name} must be ")
+    }
+  })
+}
+
+test "a setting with no value is refused in the parser's own words" with scenarios {
+  with_tool(
+    () => expect_no_lesson("--gain", 2, "--gain needs a value after it: SHARE (see --help)")
+  )
+}
+
+test "a terminal that's resized gets the next picture at its new size" with scenarios {
+  with_tool(() => {
+    process = start_command("-n 2 --pause 1s", has_terminal: true)
+    expect process.wait_for_exit(0.5s) is none
+    process.resize(46, 14)
+    expect process.wait_for_exit(1m) == 0
+    borders = process.terminal_output().lines().filter_map(line => line.cut_text("╭").1)
+    expect borders.map(border => border.count("─")) == [58, 24]
+  })
+}

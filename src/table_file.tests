@@ -81,6 +81,18 @@ test "a small first error isn't taken for the number of attempts" {
   expect_read_just_far_enough(progress_with(0, [26], [0, 0, 0]), 0)
 }
 
+test "a file in the first format may be just so large, by the attempts that it gives" {
+  (error, width) = each((26, 1), (256, 2), (65_536, 4))
+  attempts = each(0, 23, 24, 70_000)
+  good = in_each_format(progress_with(0, List.filled(attempts, u32(error)), [0, 0, 0]))[1]
+  var padded = copy good
+  padded.grow_to(700_100 + width * attempts - checksum_size, 0)
+  largest = with_checksum(padded)
+  expect not is_hopeless(largest) and is_hopeless(largest + [0])
+  expect decode(largest) fails :bad_contents
+  expect decode(with_checksum(padded + [0])) fails :bad_size
+}
+
 // The same fields as Progress, with none of its rules.
 data Forgery is Bytes { seed: u64 = 1, history: List<u32> = [], table: List<[i32; 3]> }
 

@@ -73,3 +73,9 @@ code=0
 [ "$code" = 1 ]
 grep -q "it's damaged" err
 [ ! -e all_read ]
+
+# Lost output is reported at once, ahead of a save that fails too.
+code=0
+"$PROGRAM" --save /dev/full > /dev/full 2> err || code=$?
+[ "$code" = 1 ]
+[ "$(cut -c 1-23 err)" = "$(printf "copperplate: output was\ncopperplate: can't save")" ]
