@@ -5,14 +5,13 @@ import system
 import tasks
 import terminal
 import ./automaton
+import ./command_line { Options }
 import ./display { Window }
 import ./lesson { Lesson, Nudge, OtherAutomaton }
 import ./save_path
 import ./setting_text
 import ./settings { Choices, Noise, Settings, Slack }
 import ./table_file { Damage, Progress }
-
-type Count = Int where it >= 1, "must be at least 1"
 
 const default_seed = 1
 
@@ -23,79 +22,6 @@ const closed_pipe_code = 141
 claim never uses files except [run]
 claim never uses Lesson.attempt except [run]
 claim never uses automaton.Automaton.new except [Lesson.attempt]
-
-// Watch a wobbly automaton teach itself to write copperplate.
-data Options {
-  attempts: Count = 300,    // how many more attempts to make
-  seed: u64?,               // chooses the noise (1 by default, or the loaded lesson's)
-  pause: Duration = 100ms,  // how long to show each attempt; 0s turns pauses off
-  load: cli.File?,          // resume the lesson in this table file
-  save: cli.File?,          // save the table to this file when the lesson stops
-  csv: Bool,                // print only each attempt's figures, with no pauses (off by default)
-  nudge: Text?,             // first add this, once, to the left shoulder's commands (-0.5 to 0.5)
-
-  gain: Text?,       // the share of the error that's added (1/6 by default, or the lesson's)
-  lead: Text?,       // how far ahead that error is taken (48ms by default, or the lesson's)
-  smoothing: Text?,  // the time constant for smoothing it (12.8ms by default, or the lesson's)
-  slack: Text?,      // each gear's slack to either side (0.02 by default, or the lesson's)
-  noise: Text?,      // each sensor's standard deviation (0.003 by default, or the lesson's)
-}
-
-Options is cli.Cli {
-  attempts as "-n --attempts N", seed as "--seed N", pause as "--pause TIME"
-  gain as "--gain SHARE", lead as "--lead TIME", smoothing as "--smoothing TIME"
-  slack as "--slack RADIANS", noise as "--noise RADIANS", nudge as "--nudge RADIANS"
-}
-
-// The settings are read here, so that any wrong one gets a line that says all that's allowed.
-fn Options.choices(self) -> Choices fails cli.Error {
-  Choices {
-    gain: choice(
-      @gain,
-      setting_text.read_gain,
-      "--gain must be 0 to 2, with up to three places or as a fraction of whole numbers up to 1000",
-    ),
-    lead: choice(
-      @lead,
-      setting_text.read_lead,
-      "--lead must be 0s to 200ms, in whole ticks of 0.2ms",
-    ),
-    smoothing: choice(
-      @smoothing,
-      setting_text.read_smoothing,
-      "--smoothing must be 0.2ms to 100ms, in whole ticks of 0.2ms",
-    ),
-    slack: choice(
-      @slack,
-      setting_text.read_slack,
-      "--slack must be 0 to 0.1, with up to six places",
-    ),
-    noise: choice(
-      @noise,
-      setting_text.read_noise,
-      "--noise must be 0 to 0.05, with up to six places",
-    ),
-  }
-}
-
-fn nudge_rule() -> LogLine { "--nudge must be -0.5 to 0.5, with up to six places" }
-
-fn Options.nudge_angle(self) -> Nudge fails cli.Error {
-  choice(@nudge, setting_text.read_nudge, nudge_rule()) else 0
-}
-
-// The parser itself refuses a nudge that's missing or looks like an option, such as --0.1, but
-// doesn't say what's allowed.
-fn read_options() -> Options fails cli.Error {
-  cli.read<Options>("copperplate") catch e {
-    fail if e.name.unquoted() == "--nudge" { cli.invalid("copperplate", nudge_rule()) } else { e }
-  }
-}
-
-fn choice<T>(given: Text?, read: fn(Str) -> T?, rule: LogLine) -> T? fails cli.Error {
-  value = read(try given) else fail cli.invalid("copperplate", rule)
-  value
-}
 
 // What belongs to the machine can't change when a lesson is resumed. Each case has the table's
 // value.
@@ -391,9 +317,7 @@ fn run(options: Options, choices: Choices, nudge: Nudge) -> u8 {
 }
 
 fn main() -> u8 {
-  options = read_options() catch e { return cli.report(e) }
-  choices = options.choices() catch e { return cli.report(e) }
-  nudge = options.nudge_angle() catch e { return cli.report(e) }
+  (options, choices, nudge) = command_line.read() catch e { return cli.report(e) }
   (exit_code, received) =
     sockets.until_signal([:int, :term, :hup], 5s, () => run(options, choices, nudge))
   if received is some(signal) { Signals.exit_with_signal(signal) }
