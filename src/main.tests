@@ -7,7 +7,8 @@ import server/scenarios { main_host }
 import server/scenarios { check_all_or_nothing, check_concurrent, read_file_bytes, write_file }
 import ./firmware { Table }
 import ./hardware { Command, motor_limit, stroke_ticks }
-import ./settings { Flaws }
+import ./settings { Flaws, Settings }
+import ./table_file { Progress }
 import ./tuning { Gain, Tuning }
 
 fn with_tool(scene: fn()) { scenarios.run(main, autostart: false, scene) }
