@@ -5,27 +5,19 @@
 //   the progress   in Stet's binary format, whose reader checks every range and size
 //   4 bytes        the CRC-32 of all that comes before, little-endian
 //
-// The first format had another signature and no size. It's still read, but no longer written.
+// An older format is still read. All that's different about it is in first_format.stet.
 
 must only panic explicitly
 
 import bytes { Bytes }
 import crc
 import ./firmware { Table }
-import ./hardware { stroke_ticks }
+import ./first_format
 import ./settings { Settings }
 
 const signature = "copperplate table 2\n"
-const first_signature = "copperplate table\n"
 pub const header_size = signature.size + 8
 const checksum_size = 4
-
-// The most that a file in the first format takes, apart from its history. A tick is 14 bytes at
-// most.
-const first_room = 14 * stroke_ticks + 100
-
-// The byte that starts a list of two-byte numbers, in Stet's binary format.
-const packed_u16 = 233
 
 // The history has each attempt's rms error, in micrometers.
 pub data Progress {
@@ -49,6 +41,9 @@ pub table Damage | message: LogLine {
   bad_contents   | "it doesn't hold a table that these motors can play"
 }
 
+// What comes before the progress: how long that part is, and the sizes that it allows the file.
+pub data Header { size: Size, min_file_size: u64, max_file_size: u64 }
+
 pub fn encode(progress: Progress) -> List<u8> { seal(bytes.encode(progress)) }
 
 pub fn decode(file: [u8]) -> Progress fails Damage {
@@ -61,27 +56,8 @@ pub fn decode(file: [u8]) -> Progress fails Damage {
 pub fn is_hopeless(start: [u8]) -> Bool {
   require start.size >= header_size
 
-  if start.starts_with(signature) { return start.size > start.load_le64(signature.size) }
-  not start.starts_with(first_signature) or overruns_first_format(start)
-}
-
-// The first format gives no size, but its history comes first, after the record's 7-byte header,
-// and says how many attempts it has. See `stet doc BYTES.binary`.
-fn overruns_first_format(start: [u8]) -> Bool {
-  if start.size <= first_room { return false }
-  history_at = first_signature.size + 7
-  var head = copy start[history_at..history_at + 6], at: Int = 0, width: Int = 1
-
-  // A list of one-byte numbers starts with its count, plus 64. Any other gives its width first.
-  if 64 <= head[0] < 96 {
-    head[0] -= 64
-  } else {
-    width = if head[0] == packed_u16 { 2 } else { 4 }
-    at = 1
-  }
-
-  attempts = bytes.try_decode_at<u32>(head, edit at) else 0
-  start.size > first_room + width * Int(attempts)
+  header = read_header(start) catch _ { return true }
+  start.size > header.max_file_size
 }
 
 fn seal(contents: [u8]) -> List<u8> {
@@ -93,14 +69,21 @@ fn seal(contents: [u8]) -> List<u8> {
 }
 
 fn unseal(file: [u8]) -> [u8] fails Damage {
-  has_size = file.starts_with(signature)
-  if not has_size and not file.starts_with(first_signature) { fail :not_a_table }
-  start = if has_size { header_size } else { first_signature.size }
+  header = read_header(file)
   end = file.size - checksum_size
-  if end < start or file.load_le32(end) != crc.crc32(0, file[..end]) { fail :bad_checksum }
-  if has_size and file.load_le64(signature.size) != file.size { fail :bad_size }
-  if not has_size and overruns_first_format(file) { fail :bad_size }
-  file[start..end]
+  if end < header.size or file.load_le32(end) != crc.crc32(0, file[..end]) { fail :bad_checksum }
+  if not header.min_file_size <= file.size <= header.max_file_size { fail :bad_size }
+  file[header.size..end]
+}
+
+fn read_header(start: [u8]) -> Header fails Damage {
+  if not start.starts_with(signature) {
+    return first_format.read_header(start) else fail :not_a_table
+  }
+
+  // A file that ends this soon has lost its checksum too.
+  file_size = start.le64(signature.size) else fail :bad_checksum
+  Header { size: header_size, min_file_size: file_size, max_file_size: file_size }
 }
 
 // Nothing calls the functions below. They state the file's rules, to be proved for every input.
