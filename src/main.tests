@@ -304,58 +304,13 @@ test "a wrong option, and then a wrong --load, are reported before --save" with 
   })
 }
 
-const first_attempt_of_seed_7 = """
-  ╭──────────────────────────────────────────────────────────╮ Attempt 1
-  │                   ⣠⠶⠋               ⣀⣀            ⣀⣠⢤⡄   │
-  │      ⠒⠦⣄⡀      ⢀⣴⠟⠁         ⢀⣀  ⣀⡴⠒⢉⡡⠞       ⢀⣠⠴⠚⠉⣠⠴⠋    │ Pen error
-  │         ⢹⡆   ⡠⣺⣟⠁       ⣠⡶⣟⣴⠟⢁⡤⠞⢁⡤⠖⠉       ⣠⠖⠋ ⣠⠴⠊⠁      │  rms    10.107 mm
-  │         ⣸⠃⢀⡴⣪⠾⠁⠉⠛⠶⣤⣀⣀⣀⢔⣿⣿⣷⡟⢡⠶⠋⡠⠔⠉       ⢀⣠⠞⠁⣠⠴⠋⠁         │  worst  24.035 mm
-  │         ⣿⠔⢩⡾⠋   ⢀⣤⠶⣯⠞⣩⣿⣿⡟⢁⡟⢋⠔⠋   ⣀⣤⠾⣃⣤ ⣠⡞⠁⡠⢚⡵⠚⠋⢉⣩⣇   ⣀⣤⡤⢤│
-  │   ⡴⠋⠉⠉⠙⢶⣄⣴⠏   ⢀⣴⢟⣡⡞⢡⣾⢟⡿⢃⣴⡯⠞⠁  ⣀⢴⡾⣟⠵⠊⠁⢀⣼⠋⡰⠊ ⠛⠒⠒⣉⣽⠟⢁⣠⣴⠟⢋⡥⠞⠉│ rms by attempt
-  │  ⣸⠁    ⣠⡿⠳⣄⡀ ⣴⢟⣱⡫⠊⣴⡟⣵⠏⢠⡾⠋  ⣀⠴⣪⣿⠿⠊⠁  ⢀⣾⢡⠞    ⣀⡾⢋⣠⣴⠛⠉⡠⠞⠉   │  10┤⠒
-  │  ⡇    ⣴⠟  ⠈⢙⣾⠷⠛⠉⢀⣾⢋⡾⢃⣴⡿⠁⢀⡤⠞⢡⡾⠛⠁     ⣼⠇⣿ ⢀⣀⠴⠋⠛⢺⡽⠋⢀⠔⠋      │    │
-  │  ⡇  ⣠⡾⠁    ⠈⠁  ⢀⡾⠁⠾⠕⠁⠘⠷⠚⠉           ⢿⡬⠿⠒⠉  ⢠⡼⠋⣠⠜⠁        │    │
-  │  ⠳⠤⠞⠋          ⠈     ⣠⡴⠋             ⣀⣤⡄  ⣴⠏⣠⠚           │   1┤
-  │                    ⣴⠟⠋    ⣀⣀ ⢀⣠⡄  ⣠⣴⠿⠛⠉ ⢀⡼⢁⠞             │    │
-  │                ⠐⢶⣴⣟⠁   ⣀⠴⢋⣽⣣⠔⣫⡾⢁⣠⠞⠋    ⢠⢞⠔⠁              │    │
-  │                ⣰⠞⠁⣉⠿⢶⡦⣞⣁⣠⡾⠯⣅⣴⣫⣴⠋      ⢀⡏⠈                │ 0.1┤
-  │             ⢀⣴⡿⣁⠔⠋⢀⣴⡿⠁⢀⣾⠋ ⣠⡾⣫⠟⠁   ⣀⣤⡶⠖⣂⣤ ⣠⠤⠴⠒⠤⢄⡀         │    │
-  │           ⣠⠖⣿⡯⠚⠁ ⢐⣿⠟ ⣰⡟⠁⢀⡼⢋⡞⠁ ⣀⠤⣺⠿⣋⡥⠒⠉ ⠁⡞⠁     ⢹⡄        │    │
-  │       ⣀⣠⠶⠋⢁⡾⠋  ⢠⣮⡾⠃⢠⣾⠋ ⣠⡿⣵⠏⣀⠴⢋⣵⣿⠕⠊⠁     ⠙⠲⠤⣄⣀ ⢀⡾         │0.01┤
-  │      ⠉⠁  ⣠⡿⠁  ⣰⣵⠟ ⣰⡿⠁ ⣴⢟⣾⡧⠚⠁ ⠛⠋             ⠈⡩⠟⠒         │    └──────────────
-  │⣍⡉⠉⠉⠉⠉⠉⠒⠒⠲⠿⢥⣀⣀ ⠛⠁ ⣼⠟  ⣼⠋⠈⠉                 ⣀⡴⠊⠁           │     1           25
-  │ ⠉⠙⠒⠒        ⠈⠉⠑⠒⠦⢄⣀⡀                  ⣀⣠⠔⠋⠁              │
-  ╰──────────────────────────────────────────────────────────╯
-  """
-
-const second_attempt_of_seed_7 = """
-  ╭──────────────────────────────────────────────────────────╮ Attempt 2
-  │                   ⢀⣠⠆                             ⢀⣀     │
-  │       ⢤⣀       ⢀⣠⠖⠉             ⢀⡤⠖⣫⠟         ⣀⠴⠒⠉⣉⠜     │ Pen error
-  │        ⠈⣿    ⣠⣶⣛⣁       ⣠⡄ ⣠⡤⢀⡠⠞⣁⡤⠚⠁       ⣠⠖⠋⠁⢀⡤⠚⠁      │  rms     7.983 mm
-  │        ⢠⡟ ⣠⢔⡽⠋ ⠉⠻⢶⣄ ⢀⣀⣴⣿⣋⣠⡾⢏⡴⢋⡠⠚⠁        ⣠⠞⠁⢀⡤⠚⠁         │  worst  19.198 mm
-  │        ⠸⠗⢋⡴⠏⠁   ⢀⣠⣭⣩⢟⡵⢋⢴⣿⢟⣽⣋⠔⠋   ⣀⣴⠆   ⢀⡴⠃⣠⠔⣩⠞⠋⣻     ⣀⣀⣤ │
-  │    ⣀⠤⢤⣀⡀⣠⠟⠁    ⣴⢟⣵⠋⣡⢟⠕⣣⠞⣡⡿⠋⠁  ⣠⢴⡿⢋⡡⠖⠋⠁⢠⡾⣡⠊⠁ ⠙⠒⣶⣫⡿⠃⣠⡴⢟⡭⠞⠁ │ rms by attempt
-  │  ⢀⡞   ⢠⡿⠛⠦⣄⡀ ⣠⣾⡵⠊⢀⣴⠿⢁⡾⢋⣴⠏  ⢀⡴⣪⣿⡯⠚⠉   ⢀⣿⠟⠁  ⢀⣠⣾⣟⣥⣶⠟⣡⠖⠉    │  10┤⠒⡄
-  │  ⢸  ⢀⣴⠏    ⠉⠹⠟⠉ ⢠⡿⠋⢠⣿⠕⢹⡟⣀⡤⠞⠁⠸⠛⠁      ⣸⡏ ⢀⡠⠖⠋⠈⢉⡴⢋⡵⠊⠁      │    │
-  │  ⠸⣄⡤⠟⠁          ⠛  ⠈⠁ ⠈⠉⠁            ⠘⠓⠋⠉   ⣴⢋⡵⠊         │    │
-  │                      ⣠⡤              ⣀⡀   ⢠⣾⡵⠉           │   1┤
-  │                   ⢀⣴⠟⠋           ⢀⡠⢖⣫⠟⠁  ⣰⣯⠊             │    │
-  │                 ⢠⣴⣟⠁    ⣀⣴⡆ ⣠⣴⠆⣠⢴⡫⠖⠉    ⣰⡟⠁              │    │
-  │               ⢀⣴⠋⠁⠙⣳⣦⣄⣠⣚⣵⣋⣤⣮⣿⢃⣼⠕⠋       ⠉                │ 0.1┤
-  │             ⣀⣴⠟⠁⣠⠔⢋⣽⠗⠋⣠⣟⠕⢋⡴⢋⡴⠋    ⢀⣠⠴⠂    ⢀⣀⣀⡀           │    │
-  │          ⢀⡤⢚⣵⢃⠴⠋ ⣠⡾⠃⢠⣾⠟⠁⣠⣞⣵⠟   ⣠⣴⠞⢋⡠⠴⠊⠉ ⢠⡞⠉  ⠉⢳⡄         │    │
-  │       ⣀⡴⠞⠉⢠⣾⠟⠁ ⢀⣼⠏ ⣰⠟⠁ ⣼⢟⣿⠋⢀⡠⢖⣿⣟⠥⠚⠉      ⠙⠒⠦⢤⣀⡼⠁         │0.01┤
-  │ ⢀⡤⠤⠤⠤⠬⠥⢤⣀⣰⡟⠁  ⠰⠟⠁ ⣴⠏ ⢀⡾⠃⠸⠧⠖⠋ ⠈⠉⠁           ⢀⡠⠞⠉          │    └──────────────
-  │ ⠈⢧⡀       ⠈⠉⠑⠒⠦⠤⣀⣈⠁  ⠈⠁                 ⢀⡤⠖⠋             │     1           25
-  │   ⠉⠒              ⠉⠑⠒⠤⠤⣀⣀⡀         ⣀⣠⠤⠖⠊⠁                │
-  ╰──────────────────────────────────────────────────────────╯
-  """
+const first_attempt_of_seed_7: Str = embed "golden/first_attempt_of_seed_7.txt"
+const second_attempt_of_seed_7: Str = embed "golden/second_attempt_of_seed_7.txt"
 
 test "lessons that are refused don't harm a table, which can still be resumed" with scenarios {
   with_tool(() => {
     expect run_command("-n 1 --seed 7 --pause 0s --save my.table")
-      == CommandResult { exit_code: 0, stdout: "{first_attempt_of_seed_7}\n" }
+      == CommandResult { exit_code: 0, stdout: first_attempt_of_seed_7 }
     expect disk_contents().0.keys() == ["my.table"]
     expect_no_lesson(
       "-n 5 --pause 0s --load my.table --save nofolder/my.table",
@@ -368,7 +323,7 @@ test "lessons that are refused don't harm a table, which can still be resumed" w
       "that lesson's seed is 7",
     )
     expect run_command("-n 1 --pause 0s --load my.table --save my.table")
-      == CommandResult { exit_code: 0, stdout: "{second_attempt_of_seed_7}\n" }
+      == CommandResult { exit_code: 0, stdout: second_attempt_of_seed_7 }
     expect disk_contents().0.keys() == ["my.table"]
   })
 }
@@ -494,57 +449,12 @@ test "an older table in either format has the default settings, and can be retun
   })
 }
 
-const unstable_pictures = """
-  ╭──────────────────────────────────────────────────────────╮ Attempt 1
-  │                   ⣠⠶⠋               ⣀⣀            ⣀⣠⢤⡄   │
-  │      ⠒⠦⣄⡀      ⢀⣴⠟⠁         ⢀⣀  ⣀⡴⠒⢉⡡⠞       ⢀⣠⠴⠚⠉⣠⠴⠋    │ Pen error
-  │         ⢹⡄   ⡠⣲⣟⠁       ⣠⡶⣟⣴⠟⢁⡤⠞⢁⡤⠖⠉       ⣠⠖⠋ ⣠⠴⠊⠁      │  rms    10.106 mm
-  │         ⣸⠃⢀⡤⣪⠾⠁⠉⠛⠶⣤⣀⣀⣀⢔⣿⣿⣷⡟⢡⠶⠋⡠⠔⠉       ⢀⣠⠞⠁⣠⠴⠋⠁         │  worst  24.035 mm
-  │         ⣯⠔⢩⡾⠋   ⢀⣤⠶⣯⠞⣩⣿⣿⡟⢁⡟⢋⠔⠋   ⣀⣤⠾⣃⣤ ⣠⡞⠁⡠⢚⡵⠚⠋⢉⣩⣇   ⣀⣤⡤⢤│
-  │   ⡴⠊⠉⠉⠙⢶⣄⣴⠏   ⢀⣴⢟⣡⡞⢡⣾⢟⡿⢃⣴⡯⠞⠁  ⣀⢴⡾⣟⠵⠊⠁⢀⣼⠋⡰⠊ ⠛⠒⠒⣉⣽⠟⢁⣠⣴⠟⢋⡥⠞⠉│ rms by attempt
-  │  ⣸⠁    ⣠⡿⠳⣄⡀ ⣴⢟⣱⡫⠊⣴⡟⣵⠏⢠⡾⠋  ⣀⠴⣪⣿⠿⠊⠁  ⢀⣾⢡⠞    ⣀⡾⢋⣠⣴⠛⠉⡠⠞⠉   │  10┤⠒
-  │  ⡇    ⣴⠟  ⠈⢙⣾⠷⠛⠉⢀⣾⢋⡾⢃⣴⡿⠁⢀⡤⠞⢡⡾⠛⠁     ⣼⠇⣿ ⢀⣀⠴⠋⠛⢺⡽⠋⢀⠔⠋      │    │
-  │  ⡇  ⣠⡾⠁    ⠈⠁  ⢀⡾⠁⠾⠕⠁⠘⠷⠚⠉           ⢿⡬⠿⠒⠉  ⢠⡼⠋⣠⠜⠁        │    │
-  │  ⠳⠤⠞⠋          ⠈     ⣠⡴⠋             ⣀⣤⡄  ⣴⠏⣠⠚           │   1┤
-  │                    ⣴⠟⠋    ⣀⣀ ⢀⣠⡄  ⣠⣴⠿⠛⠉ ⢀⡼⢁⠞             │    │
-  │                ⠐⢶⣴⣟⠁   ⣀⠴⢋⣽⣣⠔⣫⡾⢁⣠⠞⠋    ⢠⢞⠔⠁              │    │
-  │                ⣰⠞⠁⣉⠿⢶⡦⣞⣁⣠⡾⠯⣅⣴⣫⣴⠋      ⢀⡏⠈                │ 0.1┤
-  │             ⢀⣴⡿⣁⠔⠋⢀⣴⡿⠁⢀⣾⠋ ⣠⡾⣫⠟⠁   ⣀⣤⡶⠖⣂⣤ ⣠⠤⠴⠒⠤⢄⡀         │    │
-  │           ⣠⠖⣿⡯⠚⠁ ⢐⣿⠟ ⣰⡟⠁⢀⡼⢋⡞⠁ ⣀⠤⣺⠿⣋⡥⠒⠉ ⠁⡞⠁     ⢹⡄        │    │
-  │       ⣀⣠⠶⠋⢁⡾⠋  ⢠⣮⡾⠃⢠⣾⠋ ⣠⡿⣵⠏⣀⠴⢋⣵⣿⠕⠊⠁     ⠙⠲⠤⣄⣀ ⢀⡾         │0.01┤
-  │      ⠉⠁  ⣠⡿⠁  ⣰⣵⠟ ⣰⡿⠁ ⣴⢟⣾⡧⠚⠁ ⠛⠋             ⠈⡩⠟⠒         │    └──────────────
-  │⣍⡉⠉⠉⠉⠉⠉⠒⠒⠲⠿⢥⣀⣀ ⠛⠁ ⣼⠟  ⣼⠋⠈⠉                 ⣀⡴⠊⠁           │     1           25
-  │ ⠉⠙⠒⠒        ⠈⠉⠑⠒⠦⢄⣀⡀                  ⣀⣠⠔⠋⠁              │
-  ╰──────────────────────────────────────────────────────────╯
-  gain 11/6  lead 0ms  smoothing 12.8ms  slack 0.02  noise 0.003
-  ╭──────────────────────────────────────────────────────────╮ Attempt 2
-  │        ⢸ ⣠⣴⡿⣿⡇ ⠙⠻⢶⣤⡀    ⢀⣀⣤⣶⠿⠛⠋⠁      ⢀⣀⣤⣴⣾⣿⣿⠭⠽⠿⠶⠖⢛⣁⣠⠤⠬⠟⣻│
-  │     ⠑⠲⠤⢄⣷⣿⠟ ⣿⡇    ⠉⠻⣶⣄⣤⣶⠿⠛⠙⠒⠒⠒⠒⠒⠒⠒⣒⣶⣾⡿⠟⠋⠽⠛⠉ ⢀⣠⡤⠖⠚⠋⠉   ⢀⡔⠁│ Pen error
-  │       ⣠⣿⡿⠙⠲⢤⣿⡧⣀   ⣠⣴⣿⡟⢿⣦⣀     ⣀⣤⠶⣿⣿⠟⠉   ⢀⣠⣶⠾⠟⠓⠂     ⢀⣀⣤⣤⠶│  rms    26.448 mm
-  │      ⣴⣿⠟⠁  ⢸⣿⡟⠺⣿⣶⣿⣟⣻⣧⡤⠤⠽⢿⣷⣄⣠⣴⠞⠋⣡⣾⠟⢇  ⣀⣴⠞⠋⠁     ⢀⣀⣤⣶⡾⠛⠋⠁  │  worst  73.704 mm
-  │     ⣼⣿⠟    ⢸⣿⡷⣻⡿⠟⠻⣿⣷⣄⡀  ⣠⣽⢿⣿⡄ ⣴⡿⠁⢀⣬⣷⡟⠋      ⣀⣴⣶⠿⠛⠉⣁⣠⣤⡤⠶⠶⠒│
-  │    ⣼⣿⠏   ⢀⣴⢾⣿⡾⠋  ⢰⠃⠙⢻⣿⣶⣾⣋⣠ ⠙⣿⣾⣟⣥⢾⣿⠟⠁⠙⢦⡀ ⢀⣤⣶⣾⢟⣫⣤⡶⠾⠛⠋⠉     │ rms by attempt
-  │   ⢰⣿⡿⠤⠤⢤⣴⠿⢧⣼⣿⠶⠾⠭⢭⣿⠭⢭⣿⠿⠏⠓⠒⠦⢤⣀⣸⣿⣿⣵⠟⠁  ⣀⡤⠿⣯⣷⣿⣿⡿⠟⠋⠁          │ 100┤
-  │  ⢀⣿⡿ ⢠⣴⠟⢁⣴⠟⢹⣿   ⢸⣧⣶⠟⠁  ⢀⣠⣴⠿⠋⢹⣿⡿⣅⣀⡤⠔⠉⠁⣤⣾⣿⢿⡏⠁             ⡜│    │
-  │  ⢸⣿⢃⣼⠟⠁⢀⣾⢳⠋⢹⣿⡓⠶⣄⣼⡟⠁ ⢀⣤⣾⣿⡯⠖⠉⠁⣼⢿⠔⠊⠉⠓⢤⣀⣼⡿⠻⡉⠓⢻⣦⣄ ⠤⠤⠤⣀⢤⣀⣀⡀ ⢠⠊ │    │ ⡇
-  │  ⣿⣿⠟⠁ ⢠⡿⠁⠈⠆⢸⣿⡇⣰⡿⢻⣷⣦⣞⠋ ⠉⠁   ⣼⠏ ⠑⢄⡀⢀⣴⣿⢿⣄⡤⠼⠳⣞⣹⣿⡏⠉⠳⣀⡾⠃  ⣹⡗⠁  │  10┤⠒⠁
-  │ ⣰⣿⡇  ⢠⡿     ⣿⣷⡟⢁⣼⣿⡍⠛⢷⣦⡀   ⣼⡏ ⣠⠄ ⣠⣾⣿⠛⠉⠈⠢  ⣨⣽⣟⣥⠶⠛⠉⢀⣠⡤⠞⠋    │    │
-  │⣾⠟⣿⡇ ⢠⡿⠁     ⣿⣏⣴⢿⡀⢻⣧⢀⡠⣽⢿⣦⡀⢰⣿⡤⢚⣩⣗⢻⣿⡿⣁⣀⡀⣀⣠⣶⢿⠿⣛⣉⣠⡤⠶⠚⠋⠁       │    │
-  │⠛⢳⣿⡇ ⣼⠁     ⣼⣿⣿  ⠉⠻⢿⣿⣾⣄⡀⢙⣿⣿⡯⢺⡋⢁⣴⣿⢏⣀⣤⡶⠿⣛⠽⠋⠉⠉⠉ ⣀⣠⠴⠚⠁        │   1┤
-  │  ⠸⡿⣴⡇     ⣰⡟⣹⣿    ⢀⡟⢿⣿⡛⠝⠋⢻⣿⣷⣿⣿⣽⣿⡟⢋⣡⠖⠊⠁  ⢀⣤⠶⠚⠉  ⢀⣀⣀⣀⣀⡤⠤   │    │
-  │   ⢻⡸⡟⣦⡆ ⢀⣾⠋⠉⠁⢿⡆  ⡰⣾⠁ ⠙⢿⣷⣄⣼⣿⣿⣿⣿⣿⠴⠛⠛⠶⢤⣀⣤⠶⢻⣭⣤⣤⠖⠒⠋⠉⠉         │    │
-  │    ⠈⠈⣀⠻⣦⡿⠁   ⠈⢧⢀⡾⠁⣿⢀⣠⣴⣾⣿⡿⠿⠥⠦⣽⣿⣧⠤⠤⢶⣚⡯⠝⠛⠛⠯⣄⡀⠈⠉⠒⠦⣄⡀         │ 0.1┤
-  │      ⢈⣽⠟⠳⣤⠤⠤⠤⠴⠞⠋⢀⣤⣿⣯⣷⡿⠻⠧⢤⣀⡤⠤⢴⡿⠯⠒⠊⠉       ⠉⠑⠲⠤⣀ ⠉⠙⠲⢄⡀     │    └──────────────
-  │     ⢀⣾⠟⠁ ⠙⢧⡀ ⢀⣠⡾⣫⣵⣿⣟⠉       ⢸                 ⠉⠓⠢⢄⣀⠈⠓⢄⡀  │     1           25
-  │    ⢠⣾⠏     ⣹⣴⢟⣥⣾⡿⠋⠸⣿⡄     ⢀⣠⠾⠁                     ⠉⠓⠢⠽⠂ │
-  ╰──────────────────────────────────────────────────────────╯
-  gain 11/6  lead 0ms  smoothing 12.8ms  slack 0.02  noise 0.003
-  """
+const unstable_pictures: Str = embed "golden/unstable_pictures.txt"
 
 test "an unstable lesson shows its settings, and a chart with room for its error" with scenarios {
   with_tool(() => {
     command = "-n 2 --pause 0s --gain 22/12 --lead 0s"
-    expect run_command(command) == CommandResult { exit_code: 0, stdout: "{unstable_pictures}\n" }
+    expect run_command(command) == CommandResult { exit_code: 0, stdout: unstable_pictures }
     process = start_command(command, has_terminal: true)
     expect process.wait_for_exit(1m) == 0
     expect screen(process).trim_end().lines().map(line => line.trim_end())
@@ -643,34 +553,12 @@ test "a lesson recovers from a nudge, and is nudged again only if that's asked f
   })
 }
 
-const nudged_picture = """
-  ╭──────────────────────────────────────────────────────────╮ Attempt 1
-  │          ⠈⠙⢶⡀   ⢀⣠⣾⠟⠁       ⢀⣤ ⣠⡴ ⢀⣠⠔⠚⢉⡤⠞⠁        ⣠⠴⠒⠊⢉⡥⠞│
-  │            ⣼⠁ ⣠⣔⡵⠛⠶⣦⣄⡀   ⢀⣤⣾⢟⣵⡿⠋⣠⠖⠋⣠⠴⠊⠁       ⢀⡤⠞⠉ ⣀⠴⠊⠁  │ Pen error
-  │           ⢰⣇⡴⢪⡵⠋    ⢉⣛⡶⡲⢞⣷⣿⣳⠟⣅⡴⠋⡡⠔⠉    ⣀    ⣠⠼⠉⢀⡠⠒⠉      │  rms    13.176 mm
-  │     ⢠⠖⠊⠙⠒⢦⣈⢁⣼⠏   ⢀⣠⠾⣫⡽⢋⣰⡿⣯⠞⣡⡴⣣⠔⠉   ⣀⣤⡶⢟⣩⠴⠆⣠⠾⠃⣠⠖⣩⠖⠋⠉⣉⣹⣀   │  worst  31.432 mm
-  │    ⢰⠃    ⢀⣽⠿⣅  ⢀⣴⢟⡥⡾⠋⣡⡾⣫⡞⢁⣼⡯⠊⠁ ⢀⡠⢔⡿⣿⠵⠚⠁ ⢀⣼⠋⡠⠚  ⠓⠒⠋⣩⡿⠛⠁⣠⣴⠾│
-  │    ⡇    ⣠⡞⠁ ⠈⠳⣶⣿⡵⠝⠊⢀⡼⢋⡾⠋⣠⡿⠁ ⢀⡠⠖⣩⣾⠟⠋    ⢀⣾⢣⡞    ⣀⣴⠟⣁⣤⠶⠛⢉⡠⠖│ rms by attempt
-  │   ⢰⠁  ⢠⡾⠋     ⠉⠁  ⣰⠟⢡⣟⡵⠋⣿⣁⡤⠚⠉ ⠘⠋       ⣾⠃⣼⡄⣀⡤⠔⠋⠙⢛⣽⠟⠉⡠⠖⠉  │  10┤⠉
-  │    ⢧⡠⠖⠋          ⠘⠋ ⠈⠁  ⣀⣤⠆            ⠙⠒⠚⠉⠁  ⢀⡴⠏⢁⠴⠊     │    │
-  │                      ⢀⣤⠾⠋              ⣠⣴⡶⠖  ⣰⠟⣁⠖⠉       │    │
-  │                  ⠠⣤⣠⡴⠋⠁   ⢀⡠⢖⣿⢃⣠⢖⣿⠃ ⣠⠶⠛⠋⠁  ⢀⡞⣡⠜⠁         │   1┤
-  │                  ⣠⠾⠋⢛⣶⣤⣄⡤⠚⠁⣴⣾⠕⠉⣠⠟⣡⡴⠋⠁     ⣠⠫⠞⠁           │    │
-  │               ⢀⣠⡾⢉⡠⠖⠉⣠⣼⠋⠉⣹⡾⠋⠉⣩⣿⣵⡟⠁     ⢀⣀⡀⠓              │    │
-  │             ⣠⢖⣽⡫⠞⠁ ⠠⣺⡟⠁⢠⡶⠋ ⢀⡾⢋⡞⠁  ⣀⡠⣴⡶⠟⣋⡭⠔⡶⢀⡤⠒⠒⠙⠒⠲⢤⡀     │ 0.1┤
-  │         ⢀⣠⠴⠋⣡⡿⠋  ⣠⣦⡾⠋⢀⣴⠏ ⢀⣴⢟⡴⠋⢀⡠⠔⣫⡵⣛⡥⠒⠉⠁   ⣯⡀      ⣷     │    │
-  │       ⠒⠋⠉ ⢀⣼⠏  ⢀⣜⣵⠛ ⣴⡿⠁ ⣠⡞⣱⢟⡥⠖⠉⣴⡿⠟⠋⠁        ⠉⠓⠦⠤⣄⡀⣴⠃     │    │
-  │⣴⠒⠒⠒⠒⠒⠒⠢⠤⠤⣤⣿⡃   ⠾⠟⠁⢀⣾⠏ ⢀⣴⠟⠘⠛⠉                   ⢀⡠⠟⠙⠃     │0.01┤
-  │⠈⠙⠒⠤⠤⠄      ⠉⠉⠓⠒⠤⢄⣀⠈⠁  ⠈⠁                    ⢀⡤⠖⠋         │    └──────────────
-  │                   ⠉⠑⠒⠦⢤⣀⡀              ⣀⣠⠤⠖⠋⠁            │     1           25
-  │                         ⠈⠉⠑⠒⠒⠒⠤⠤⠤⠤⠒⠒⠒⠉⠉                  │
-  ╰──────────────────────────────────────────────────────────╯
-  """
+const nudged_picture: Str = embed "golden/nudged_picture.txt"
 
 test "a new lesson can be nudged, which adds no text to its picture" with scenarios {
   with_tool(() => {
     expect run_command("-n 1 --seed 7 --nudge -0.1")
-      == CommandResult { exit_code: 0, stdout: "{nudged_picture}\n" }
+      == CommandResult { exit_code: 0, stdout: nudged_picture }
   })
 }
 
@@ -729,93 +617,25 @@ test "a lesson that stops before an attempt saves its nudge, up to the limit" wi
   })
 }
 
-const chart_at_25 = """
-    10┤⠒⡄
-      │ ⠈⠢⡀
-      │   ⠈⠑⠒⠤⠤⣀⣀⡀
-     1┤          ⠈⠉⠑⠒
-      │
-      │
-   0.1┤
-      │
-      │
-  0.01┤
-      └──────────────
-       1           25
-  """
-
-const chart_at_26 = """
-    10┤⢢
-      │ ⢣
-      │  ⠑⠤⣄⡀
-     1┤     ⠉⠑⠂
-      │
-      │
-   0.1┤
-      │
-      │
-  0.01┤
-      └──────────────
-       1           50
-  """
-
-const chart_at_nudge = """
-    10┤⢢
-      │⢸         ⢠
-      │⢸⡀        ⢸
-     1┤ ⢧        ⢸
-      │  ⢳⣀      ⢸
-      │   ⠉⠦⣤⣀   ⢸
-   0.1┤      ⠛⠻⠷⠷⠿
-      │
-      │
-  0.01┤
-      └──────────────
-       1          400
-  """
-
-const chart_after_nudge = """
-    10┤⢢
-      │⢸         ⢠
-      │⢸⡀        ⢸
-     1┤ ⢧        ⢸
-      │  ⢳⣀      ⢸
-      │   ⠉⠦⣤⣀   ⢸⡴
-   0.1┤      ⠛⠻⠷⠷⠿
-      │
-      │
-  0.01┤
-      └──────────────
-       1          400
-  """
-
-const chart_at_largest_nudge = """
-   100┤
-      │          ⢠
-      │          ⢸
-    10┤⢢         ⢸
-      │⢸         ⢸
-      │⢸⡀        ⢸
-     1┤ ⢧        ⢸
-      │  ⢳⣀      ⢸
-      │   ⠉⠦⣤⣀   ⢸
-   0.1┤      ⠛⠻⠷⠷⠿
-      └──────────────
-       1          400
-  """
+const chart_at_25: Str = embed "golden/chart_at_25.txt"
+const chart_at_26: Str = embed "golden/chart_at_26.txt"
+const chart_at_nudge: Str = embed "golden/chart_at_nudge.txt"
+const chart_after_nudge: Str = embed "golden/chart_after_nudge.txt"
+const chart_at_largest_nudge: Str = embed "golden/chart_at_largest_nudge.txt"
 
 // Runs a command, and compares the chart in each of its pictures.
-fn expect_charts(command: Str, charts: [Text]) {
+fn expect_charts(command: Str, charts: [Str]) {
   result = run_command(command)
   expect result.exit_code == 0 and result.stderr == ""
   pictures = result.stdout.split_text("rms by attempt\n").list()
-  expect pictures[1..].map(picture => picture.lines()[..12].map(beside_paper).join("\n")) == charts
+  drawn = pictures[1..].map(picture => picture.lines()[..12].map(beside_paper).join(""))
+  expect drawn == charts.map(chart => "{chart}")
 }
 
 fn beside_paper(line: Str) -> Text {
   var rest = ""
   for char in line.char_list()[60..] { rest.push_char(char) }
-  rest
+  rest + "\n"
 }
 
 test "the chart shows a nudge at once, and keeps it after the recovery" with scenarios {
