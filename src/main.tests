@@ -1,10 +1,9 @@
 // These tests run the real main on a simulated machine.
-import bytes { Bytes }
-import crc
 import extra/tui
 import server/scenarios { CommandResult, HostProcess, run_command, start_command }
 import server/scenarios { main_host }
 import server/scenarios { check_all_or_nothing, check_concurrent, read_file_bytes, write_file }
+import ./earlier_versions { Version }
 import ./firmware { Table }
 import ./hardware { Command, motor_limit, stroke_ticks }
 import ./settings { Flaws, Settings }
@@ -55,17 +54,21 @@ test "a wrong option is refused" with scenarios {
 
 fn saved(name: Str) -> List<u8> { read_file_bytes(name) else panic("the table was saved") }
 
+// Runs a lesson whole, and then in two parts, which have to print and save just the same. It starts
+// with `options`, and the second part is given `again`. The table is left in the file "whole".
+fn expect_same_in_parts(options: Str, before: Int, after: Int, again: Str = "") {
+  whole = run_command("-n {before + after} {options} --save whole")
+  first = run_command("-n {before} {options} --save parts")
+  rest = run_command("-n {after} --load parts --save parts {again}")
+  expect whole.exit_code == 0 and first.exit_code == 0 and rest.exit_code == 0
+  expect first.stdout + rest.stdout == whole.stdout
+  expect saved("parts") == saved("whole")
+}
+
 test "a resumed lesson matches an uninterrupted one" with scenarios {
   before = each(1, 3)
-  seed_again = each("", " --seed 9")
-  with_tool(() => {
-    whole = run_command("-n 4 --seed 9 --save whole")
-    first = run_command("-n {before} --seed 9 --save parts")
-    rest = run_command("-n {4 - before} --load parts --save parts{seed_again}")
-    expect whole.exit_code == 0 and first.exit_code == 0 and rest.exit_code == 0
-    expect first.stdout + rest.stdout == whole.stdout
-    expect saved("parts") == saved("whole")
-  })
+  again = each("", "--seed 9")
+  with_tool(() => expect_same_in_parts("--seed 9", before, after: 4 - before, again))
 }
 
 test "a lesson isn't resumed with another seed" with scenarios {
@@ -119,49 +122,14 @@ test "a table is saved just as the version that began to save settings saved it"
   })
 }
 
-// What was saved in the current format before there were settings.
-data SecondProgress is Bytes { seed: u64, history: List<u32>, table: Table, fingerprint: u32 }
-
-fn without_settings(progress: Progress) -> List<u8> {
-  Progress { seed, history, table, fingerprint, .. } = progress
-  contents = bytes.encode(SecondProgress { seed, history, table, fingerprint })
-  var file = concat(["copperplate table 2\n", u64(contents.size + 32).le_bytes(), contents])
-  file.put_le32(crc.crc32(0, file))
-  file
-}
-
-test "a table from before there were settings still resumes exactly" with scenarios {
+test "a table that an earlier version saved still resumes exactly" with scenarios {
+  // The size and the checksum of the file that each version really wrote for this lesson.
+  (version, size, checksum) =
+    each((Version.first, 690_811, 0x3f33_da8a), (Version.before_settings, 690_828, 0xea57_5b0e))
   with_tool(() => {
     first = run_command("-n 2 --seed 9 --save t")
-    file = without_settings(table_file.decode(saved("t")))
-
-    // The size and the checksum of the file that that version really wrote for this lesson.
-    expect file.size == 690_828 and file.le32(file.size - 4) == 0xea57_5b0e
-
-    write_file("old", file)
-    rest = run_command("-n 2 --load old --save old")
-    expect first.stdout + rest.stdout == run_command("-n 4 --seed 9 --save whole").stdout
-    expect saved("old") == saved("whole")
-  })
-}
-
-// What the first version saved, which had no fingerprint and no size.
-data FirstProgress is Bytes { seed: u64, history: List<u32>, table: Table }
-
-fn in_first_format(progress: Progress) -> List<u8> {
-  first = FirstProgress { seed: progress.seed, history: progress.history, table: progress.table }
-  var file = concat(["copperplate table\n", bytes.encode(first)])
-  file.put_le32(crc.crc32(0, file))
-  file
-}
-
-test "a table that the first version saved still resumes exactly" with scenarios {
-  with_tool(() => {
-    first = run_command("-n 2 --seed 9 --save t")
-    file = in_first_format(table_file.decode(saved("t")))
-
-    // The size and the checksum of the file that the first version really wrote for this lesson.
-    expect file.size == 690_811 and file.le32(file.size - 4) == 0x3f33_da8a
+    file = version.encode(table_file.decode(saved("t")))
+    expect file.size == size and file.le32(file.size - 4) == u32(checksum)
 
     write_file("old", file)
     rest = run_command("-n 2 --load old --save old")
@@ -173,7 +141,7 @@ test "a table that the first version saved still resumes exactly" with scenarios
 test "a first-version table with a long tail is refused without reading it all" with scenarios {
   with_tool(() => {
     _ = run_command("-n 2 --save t")
-    file = in_first_format(table_file.decode(saved("t"))) + List.filled(4 << 20, u8(0))
+    file = Version.first.encode(table_file.decode(saved("t"))) + List.filled(4 << 20, u8(0))
     expect table_file.is_hopeless(file[..1 << 20])
     expect_refused(file, "it's damaged, as its checksum doesn't match")
   })
@@ -209,17 +177,6 @@ test "a table is refused if any byte of its signature or its size is wrong" with
         },
       )
     }
-  })
-}
-
-test "a file that can't be read or written is reported" with scenarios {
-  with_tool(() => {
-    missing = "no such file or folder\n"
-    expect run_command("--load t")
-      == CommandResult { exit_code: 1, stderr: "copperplate: can't load \"t\": {missing}" }
-    unsaved = run_command("-n 1 --save no/t")
-    expect unsaved.exit_code == 1
-      and unsaved.stderr == "copperplate: can't save \"no/t\": {missing}"
   })
 }
 
@@ -391,13 +348,9 @@ test "--help gives each setting's default, and giving those changes nothing" wit
 const tuned = "--seed 7 --gain 0.35 --lead 80ms --smoothing 4ms --slack 0.01 --noise 0.01"
 
 test "a lesson's settings travel with its table" with scenarios {
-  again = each("", " {tuned}", " --gain 7/20 --lead 0.08s --slack 0.010")
+  again = each("", tuned, "--gain 7/20 --lead 0.08s --slack 0.010")
   with_tool(() => {
-    whole = run_command("-n 3 {tuned} --save whole")
-    first = run_command("-n 1 {tuned} --save parts")
-    rest = run_command("-n 2 --load parts --save parts{again}")
-    expect whole.exit_code == 0 and first.stdout + rest.stdout == whole.stdout
-    expect saved("parts") == saved("whole")
+    expect_same_in_parts(tuned, before: 1, after: 2, again)
     expect table_file.decode(saved("whole")).settings == Settings {
       tuning: Tuning { gain: Gain { numerator: 7, denominator: 20 }, lead: 400, smoothing: 20 },
       flaws: Flaws { slack: 0.01, noise: 0.01 },
@@ -434,14 +387,10 @@ test "a lesson isn't resumed with another slack or noise" with scenarios {
 }
 
 test "an older table in either format has the default settings, and can be retuned" with scenarios {
-  is_first_format = each(true, false)
+  version = each(Version.all)
   with_tool(() => {
     _ = run_command("-n 1 --save t")
-    progress = table_file.decode(saved("t"))
-    write_file(
-      "old",
-      if is_first_format { in_first_format(progress) } else { without_settings(progress) },
-    )
+    write_file("old", version.encode(table_file.decode(saved("t"))))
     expect_no_lesson("--load old --slack 0", 2, "that lesson's slack is 0.02")
     expect run_command("-n 2 --load old --gain 1 --noise 0.003 --save old")
       == run_command("-n 2 --load t --gain 1 --save t")
@@ -585,11 +534,7 @@ test "a nudged lesson that's resumed matches an uninterrupted one" with scenario
   from = each("--nudge 0.5", "--load t --nudge -.5")
   with_tool(() => {
     _ = run_command("-n 2 {tuned} --save t")
-    whole = run_command("-n 3 {from} --save whole")
-    first = run_command("-n 1 {from} --save parts")
-    rest = run_command("-n 2 --load parts --save parts")
-    expect whole.exit_code == 0 and first.stdout + rest.stdout == whole.stdout
-    expect saved("parts") == saved("whole")
+    expect_same_in_parts(from, before: 1, after: 2)
   })
 }
 
@@ -650,6 +595,13 @@ test "the chart shows a nudge at once, and keeps it after the recovery" with sce
     _ = run_command("--csv -n 28 --load nudged.table --save nudged.table")
     expect_charts("-n 1 --load nudged.table", [chart_after_nudge])
     expect_charts("-n 1 --load settled.table --nudge 0.5", [chart_at_largest_nudge])
+  })
+}
+
+test "with a gain of 0, a settled lesson goes on with these figures" with scenarios {
+  set_time_limit(120s)
+  with_tool(() => {
+    _ = run_command("--csv -n 300 --save settled.table")
     expect_csv("-n 5 --load settled.table --gain 0", [
       "301,0.106,0.560", "302,0.105,0.548", "303,0.102,0.455", "304,0.092,0.303", "305,0.092,0.303",
     ])

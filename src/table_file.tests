@@ -1,3 +1,4 @@
+import ./earlier_versions { Version, with_checksum }
 import ./hardware { Commands, motor_limit, stroke_ticks }
 
 fn progress_with(seed: u64, history: [u32], commands: Commands) -> Progress {
@@ -36,8 +37,6 @@ test "every flipped bit, every cut and any extra byte breaks the seal" {
   for extra in 0..=255 { expect unseal(file + [u8(extra)]) fails :bad_checksum }
 }
 
-fn with_checksum(start: [u8]) -> List<u8> { concat([start, crc.crc32(0, start).le_bytes()]) }
-
 test "a cut or an addition is refused even if the checksum happens to match" {
   file = seal("some contents")
   expect unseal(with_checksum(file[..file.size - checksum_size])) == "some contents"
@@ -45,16 +44,8 @@ test "a cut or an addition is refused even if the checksum happens to match" {
   expect unseal(with_checksum(file)) fails :bad_size
 }
 
-// What the first version saved, which had no fingerprint and no size.
-data FirstProgress is Bytes { seed: u64, history: List<u32>, table: Table }
-
-fn in_each_format(progress: Progress) -> List<List<u8>> {
-  first = FirstProgress { seed: progress.seed, history: progress.history, table: progress.table }
-  [encode(progress), with_checksum(concat(["copperplate table\n", bytes.encode(first)]))]
-}
-
 fn expect_read_just_far_enough(progress: Progress, tail: u8) {
-  for file in in_each_format(progress) {
+  for file in [encode(progress), Version.first.encode(progress)] {
     expect decode(file) == progress
     expect not is_hopeless(file) and not is_hopeless(file[..header_size])
     expect is_hopeless(file + List.filled(1 << 20, tail))
@@ -84,7 +75,7 @@ test "a small first error isn't taken for the number of attempts" {
 test "a file in the first format may be just so large, by the attempts that it gives" {
   (error, width) = each((26, 1), (256, 2), (65_536, 4))
   attempts = each(0, 23, 24, 70_000)
-  good = in_each_format(progress_with(0, List.filled(attempts, u32(error)), [0, 0, 0]))[1]
+  good = Version.first.encode(progress_with(0, List.filled(attempts, u32(error)), [0, 0, 0]))
   var padded = copy good
   padded.grow_to(700_100 + width * attempts - checksum_size, 0)
   largest = with_checksum(padded)
