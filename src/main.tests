@@ -1,8 +1,8 @@
 // These tests run the real main on a simulated machine.
-import extra/tui
-import server/scenarios { CommandResult, HostProcess, run_command, start_command }
-import server/scenarios { main_host }
-import server/scenarios { check_all_or_nothing, check_concurrent, read_file_bytes, write_file }
+import server/scenarios { CommandResult, run_command, start_command }
+import server/scenarios {
+  check_all_or_nothing, check_concurrent, main_host, read_file_bytes, write_file,
+}
 import ./earlier_versions { Version }
 import ./firmware { Table }
 import ./hardware { Command, motor_limit, stroke_ticks }
@@ -10,53 +10,13 @@ import ./settings { Flaws, Settings }
 import ./table_file { Progress }
 import ./tuning { Gain, Tuning }
 
-fn with_tool(scene: fn()) { scenarios.run(main, autostart: false, scene) }
+pub fn with_tool(scene: fn()) { scenarios.run(main, autostart: false, scene) }
 
-fn screen(process: HostProcess) -> Text {
-  var pane = tui.Pane.new(80, 24, 0)
-  _ = pane.push(process.terminal_output().bytes)
-  pane.frame(0).text()
-}
-
-test "a pipe gets every attempt, as plain text" with scenarios {
-  with_tool(() => {
-    result = run_command("-n 3")
-    expect result.exit_code == 0 and result.stderr == ""
-    expect result.stdout.lines().filter_map(line => line.cut_text("Attempt ").1) == ["1", "2", "3"]
-    expect not result.stdout.contains("\u{1b}")
-  })
-}
-
-test "a terminal shows each attempt in place of the last" with scenarios {
-  with_tool(() => {
-    process = start_command("-n 3", has_terminal: true)
-    expect process.wait_for_exit(1m) == 0
-    expect screen(process).trim_end().lines().map(line => line.trim_end())
-      == run_command("-n 3").stdout.lines().last_items(21)
-  })
-}
-
-test "it pauses between attempts, unless pauses are off" with scenarios {
-  with_tool(() => {
-    paused = start_command("-n 3 --pause 1s")
-    expect paused.wait_for_exit(1.5s) is none and paused.stdout().count("Attempt") == 2
-    expect paused.wait_for_exit(1s) == 0
-    expect start_command("-n 3 --pause 0s").wait_for_exit(50ms) == 0
-  })
-}
-
-test "a wrong option is refused" with scenarios {
-  with_tool(() => {
-    result = run_command(each("-n 0", "-n many", "--seed -1", "--pause soon", "--speed 2"))
-    expect result.exit_code == 2 and result.stdout == "" and result.stderr != ""
-  })
-}
-
-fn saved(name: Str) -> List<u8> { read_file_bytes(name) else panic("the table was saved") }
+pub fn saved(name: Str) -> List<u8> { read_file_bytes(name) else panic("the table was saved") }
 
 // Runs a lesson whole, and then in two parts, which have to print and save just the same. It starts
 // with `options`, and the second part is given `again`. The table is left in the file "whole".
-fn expect_same_in_parts(options: Str, before: Int, after: Int, again: Str = "") {
+pub fn expect_same_in_parts(options: Str, before: Int, after: Int, again: Str = "") {
   whole = run_command("-n {before + after} {options} --save whole")
   first = run_command("-n {before} {options} --save parts")
   rest = run_command("-n {after} --load parts --save parts {again}")
@@ -218,11 +178,11 @@ test "a reader that goes away ends the lesson quietly, and it's saved" with scen
 }
 
 // Every file on the machine with its contents, and every folder.
-fn disk_contents() -> (Map<Text, List<u8>>, Map<Text, Bool>) {
+pub fn disk_contents() -> (Map<Text, List<u8>>, Map<Text, Bool>) {
   main_host().edit_disk(disk => (disk.files, disk.folders))
 }
 
-fn expect_no_lesson(command: Str, exit_code: Int, message: Str) {
+pub fn expect_no_lesson(command: Str, exit_code: Int, message: Str) {
   before = disk_contents()
   expect run_command(command) == CommandResult { exit_code, stderr: "copperplate: {message}\n" }
   expect disk_contents() == before
@@ -243,21 +203,6 @@ test "an unusable --save path is refused before the first attempt" with scenario
       1,
       `can't save "notes.txt/my.table": it isn't a folder`,
     )
-  })
-}
-
-test "a wrong option, and then a wrong --load, are reported before --save" with scenarios {
-  with_tool(() => {
-    write_file("bad.table", "This is a note about the lesson, and no table.\n")
-    expect run_command("-n 0 --load bad.table --save nofolder/my.table") == run_command("-n 0")
-    expect_no_lesson(
-      "-n 3 --pause 0s --load bad.table --save nofolder/my.table",
-      1,
-      "refused the table: it isn't a table file",
-    )
-    expect_no_lesson("--load t --save nofolder/t", 1, `can't load "t": no such file or folder`)
-    _ = run_command("-n 1 --seed 9 --save t")
-    expect_no_lesson("--load t --seed 8 --save nofolder/t", 2, "that lesson's seed is 9")
   })
 }
 
@@ -310,42 +255,7 @@ test "a disk that fills meanwhile is reported when the lesson stops" with scenar
   })
 }
 
-test "a wrong setting is refused first, with a line that says what's allowed" with scenarios {
-  gain =
-    "--gain must be 0 to 2, with up to three places or as a fraction of whole numbers up to 1000"
-  lead = "--lead must be 0s to 200ms, in whole ticks of 0.2ms"
-  with_tool(() => {
-    for (given, rule) in [
-      ("--gain 2.001", gain),
-      ("--gain -1", gain),
-      ("--gain=", gain),
-      ("--lead 48.1ms", lead),
-      ("--lead soon", lead),
-      ("--smoothing 0s", "--smoothing must be 0.2ms to 100ms, in whole ticks of 0.2ms"),
-      ("--slack 0.11", "--slack must be 0 to 0.1, with up to six places"),
-      ("--noise 0.0000001", "--noise must be 0 to 0.05, with up to six places"),
-    ] {
-      expect_no_lesson("{given} --load missing --save nofolder/t", 2, "{rule} (see --help)")
-    }
-  })
-}
-
-test "--help gives each setting's default, and giving those changes nothing" with scenarios {
-  with_tool(() => {
-    help = run_command("--help").stdout.lines()
-    var defaults = ""
-    for name in ["--gain", "--lead", "--smoothing", "--slack", "--noise"] {
-      line = help.first_where(line => line.trim().starts_with(name)) else panic("it's in the help")
-      defaults.add(" {name} {line.cut('(').1?.cut_text(" by default").0 else "none"}")
-    }
-
-    expect defaults == " --gain 1/6 --lead 48ms --smoothing 12.8ms --slack 0.02 --noise 0.003"
-    expect run_command("-n 2 --save given{defaults}") == run_command("-n 2 --save plain")
-    expect saved("given") == saved("plain")
-  })
-}
-
-const tuned = "--seed 7 --gain 0.35 --lead 80ms --smoothing 4ms --slack 0.01 --noise 0.01"
+pub const tuned = "--seed 7 --gain 0.35 --lead 80ms --smoothing 4ms --slack 0.01 --noise 0.01"
 
 test "a lesson's settings travel with its table" with scenarios {
   again = each("", tuned, "--gain 7/20 --lead 0.08s --slack 0.010")
@@ -398,89 +308,9 @@ test "an older table in either format has the default settings, and can be retun
   })
 }
 
-const unstable_pictures: Str = embed "golden/unstable_pictures.txt"
-
-test "an unstable lesson shows its settings, and a chart with room for its error" with scenarios {
-  with_tool(() => {
-    command = "-n 2 --pause 0s --gain 22/12 --lead 0s"
-    expect run_command(command) == CommandResult { exit_code: 0, stdout: unstable_pictures }
-    process = start_command(command, has_terminal: true)
-    expect process.wait_for_exit(1m) == 0
-    expect screen(process).trim_end().lines().map(line => line.trim_end())
-      == unstable_pictures.lines().last_items(22)
-  })
-}
-
-test "a resumed lesson's chart stays high after it has been calmed" with scenarios {
-  with_tool(() => {
-    _ = run_command("-n 2 --gain 11/6 --lead 0s --save t")
-    last =
-      run_command("-n 30 --load t --gain 1/6 --lead 48ms --save t").stdout.lines().last_items(21)
-    expect table_file.decode(saved("t")).history[31] < 20_000
-    expect last[0].ends_with("Attempt 32") and last[7].contains(" 100┤")
-  })
-}
-
-fn expect_csv(command: Str, lines: [Str]) {
+pub fn expect_csv(command: Str, lines: [Str]) {
   expect run_command("--csv {command}")
     == CommandResult { exit_code: 0, stdout: "attempt,rms_mm,worst_mm\n{lines.join("\n")}\n" }
-}
-
-test "--csv prints only figures, and makes no pauses, even on a terminal" with scenarios {
-  with_tool(() => {
-    lines: List<Str> = ["1,10.106,24.035", "2,7.985,19.248", "3,6.407,15.453"]
-    expect_csv("-n 3 --pause 1h", lines)
-    process = start_command("--csv -n 3 --pause 1h", has_terminal: true)
-    expect process.wait_for_exit(50ms) == 0
-    expect process.terminal_output().lines() == ["attempt,rms_mm,worst_mm"] + lines
-  })
-}
-
-test "--csv numbers a resumed lesson on, and prints nothing for a refused one" with scenarios {
-  with_tool(() => {
-    expect_csv("-n 3 {tuned} --save my.table", [
-      "1,9.409,22.996", "2,6.800,14.606", "3,4.748,9.931",
-    ])
-    expect_csv("-n 2 --load my.table", ["4,3.091,8.276", "5,2.238,6.074"])
-    expect_csv("-n 2 --load my.table --gain 1/20 --slack 0.010", ["4,3.091,8.276", "5,2.916,7.908"])
-    expect_no_lesson(
-      "--csv -n 2 --load my.table --noise 0.003 --save nofolder/my.table",
-      2,
-      "that lesson's noise is 0.01",
-    )
-    expect_no_lesson(
-      "--csv --lead 48.1ms",
-      2,
-      "--lead must be 0s to 200ms, in whole ticks of 0.2ms (see --help)",
-    )
-    expect_no_lesson(
-      "--csv --save nofolder/t",
-      1,
-      `can't save "nofolder/t": no such file or folder`,
-    )
-  })
-}
-
-test "the wildest settings play to the end" with scenarios {
-  with_tool(() => {
-    expect_csv("-n 6 --gain 2 --lead 200ms --smoothing 0.2ms --slack 0.1 --noise 0.05", [
-      "1,14.887,28.389", "2,46.920,99.574", "3,77.677,157.252", "4,95.007,174.434",
-      "5,101.914,175.449", "6,103.669,178.672",
-    ])
-  })
-}
-
-test "the table is the same with or without --csv, even if the reader goes away" with scenarios {
-  is_closed = each(false, true)
-  with_tool(() => {
-    for command in ["-n 2 {tuned} --save drawn", "-n 2 {tuned} --save listed --csv"] {
-      process = start_command(command)
-      if is_closed { process.close_output() }
-      expect process.wait_for_exit(1m) == if is_closed { 141 } else { 0 }
-    }
-
-    expect saved("listed") == saved("drawn")
-  })
 }
 
 test "a lesson recovers from a nudge, and is nudged again only if that's asked for" with scenarios {
@@ -508,25 +338,6 @@ test "a new lesson can be nudged, which adds no text to its picture" with scenar
   with_tool(() => {
     expect run_command("-n 1 --seed 7 --nudge -0.1")
       == CommandResult { exit_code: 0, stdout: nudged_picture }
-  })
-}
-
-test "a wrong nudge is refused first, with a line that says what's allowed" with scenarios {
-  with_tool(() => {
-    for given in ["0.500001 --csv", "0.0000001", "-0.500001", "+0.1", "--0.1", "-x", "-", ""] {
-      expect_no_lesson(
-        "-n 1 --load missing --save nofolder/t --nudge {given}".trim(),
-        2,
-        "--nudge must be -0.5 to 0.5, with up to six places (see --help)",
-      )
-    }
-  })
-}
-
-test "--help gives --nudge, and its range" with scenarios {
-  with_tool(() => {
-    help = run_command("--help").stdout.lines()
-    expect help.any(line => line.contains("--nudge RADIANS") and line.contains("-0.5 to 0.5"))
   })
 }
 
@@ -562,60 +373,7 @@ test "a lesson that stops before an attempt saves its nudge, up to the limit" wi
   })
 }
 
-const chart_at_25: Str = embed "golden/chart_at_25.txt"
-const chart_at_26: Str = embed "golden/chart_at_26.txt"
-const chart_at_nudge: Str = embed "golden/chart_at_nudge.txt"
-const chart_after_nudge: Str = embed "golden/chart_after_nudge.txt"
-const chart_at_largest_nudge: Str = embed "golden/chart_at_largest_nudge.txt"
-
-// Runs a command, and compares the chart in each of its pictures.
-fn expect_charts(command: Str, charts: [Str]) {
-  result = run_command(command)
-  expect result.exit_code == 0 and result.stderr == ""
-  pictures = result.stdout.split_text("rms by attempt\n").list()
-  drawn = pictures[1..].map(picture => picture.lines()[..12].map(beside_paper).join(""))
-  expect drawn == charts.map(chart => "{chart}")
-}
-
-fn beside_paper(line: Str) -> Text {
-  var rest = ""
-  for char in line.char_list()[60..] { rest.push_char(char) }
-  rest + "\n"
-}
-
-test "the chart shows a nudge at once, and keeps it after the recovery" with scenarios {
-  set_time_limit(120s)
-  with_tool(() => {
-    _ = run_command("--csv -n 24 --save my.table")
-    expect_charts("-n 2 --pause 0s --load my.table --save my.table", [chart_at_25, chart_at_26])
-    _ = run_command("--csv -n 274 --load my.table --save settled.table")
-    expect_charts("-n 1 --load settled.table --gain 1/2 --nudge 0.05 --save nudged.table", [
-      chart_at_nudge,
-    ])
-    _ = run_command("--csv -n 28 --load nudged.table --save nudged.table")
-    expect_charts("-n 1 --load nudged.table", [chart_after_nudge])
-    expect_charts("-n 1 --load settled.table --nudge 0.5", [chart_at_largest_nudge])
-  })
-}
-
-test "with a gain of 0, a settled lesson goes on with these figures" with scenarios {
-  set_time_limit(120s)
-  with_tool(() => {
-    _ = run_command("--csv -n 300 --save settled.table")
-    expect_csv("-n 5 --load settled.table --gain 0", [
-      "301,0.106,0.560", "302,0.105,0.548", "303,0.102,0.455", "304,0.092,0.303", "305,0.092,0.303",
-    ])
-  })
-}
-
-const help_text: Str = embed "golden/help.txt"
 const retuned_picture: Str = embed "golden/retuned_picture.txt"
-
-test "--help lists every option" with scenarios {
-  with_tool(() => {
-    expect run_command("--help") == CommandResult { exit_code: 0, stdout: help_text }
-  })
-}
 
 test "a table replaces what its file held, and resumes with the largest seed" with scenarios {
   with_tool(() => {
@@ -649,31 +407,4 @@ test "a signature with no table after it is refused, in either format" with scen
   file =
     each("copperplate table 2\nabc", "copperplate table\nThe rest of this file was overwritten.\n")
   with_tool(() => expect_refused(file, "it's damaged, as its checksum doesn't match"))
-}
-
-test "the first wrong setting is the one reported, and a wrong nudge comes last" with scenarios {
-  with_tool(() => {
-    var given = ""
-    for name in ["--nudge", "--noise", "--slack", "--smoothing", "--lead", "--gain"] {
-      given.add(" {name} 9")
-      expect run_command(given.trim()).stderr.starts_with("copperplate: {name} must be ")
-    }
-  })
-}
-
-test "a setting with no value is refused in the parser's own words" with scenarios {
-  with_tool(
-    () => expect_no_lesson("--gain", 2, "--gain needs a value after it: SHARE (see --help)")
-  )
-}
-
-test "a terminal that's resized gets the next picture at its new size" with scenarios {
-  with_tool(() => {
-    process = start_command("-n 2 --pause 1s", has_terminal: true)
-    expect process.wait_for_exit(0.5s) is none
-    process.resize(46, 14)
-    expect process.wait_for_exit(1m) == 0
-    borders = process.terminal_output().lines().filter_map(line => line.cut_text("╭").1)
-    expect borders.map(border => border.count("─")) == [58, 24]
-  })
 }
