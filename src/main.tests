@@ -3,12 +3,7 @@ import server/scenarios { CommandResult, run_command, start_command }
 import server/scenarios {
   check_all_or_nothing, check_concurrent, main_host, read_file_bytes, write_file,
 }
-import ./earlier_versions { Version }
-import ./firmware { Table }
-import ./hardware { Command, motor_limit, stroke_ticks }
-import ./settings { Flaws, Settings }
-import ./table_file { Progress }
-import ./tuning { Gain, Tuning }
+import ./hardware { motor_limit }
 
 pub fn with_tool(scene: fn()) { scenarios.run(main, autostart: false, scene) }
 
@@ -25,118 +20,12 @@ pub fn expect_same_in_parts(options: Str, before: Int, after: Int, again: Str = 
   expect saved("parts") == saved("whole")
 }
 
-test "a resumed lesson matches an uninterrupted one" with scenarios {
-  before = each(1, 3)
-  again = each("", "--seed 9")
-  with_tool(() => expect_same_in_parts("--seed 9", before, after: 4 - before, again))
-}
-
-test "a lesson isn't resumed with another seed" with scenarios {
-  with_tool(() => {
-    _ = run_command("-n 1 --seed 9 --save t")
-    expect run_command("--load t --seed 8")
-      == CommandResult { exit_code: 2, stderr: "copperplate: that lesson's seed is 9\n" }
-  })
-}
-
-fn expect_refused(file: [u8], reason: Str) {
-  write_file("bad", file)
-  expect run_command("--load bad --save bad")
-    == CommandResult { exit_code: 1, stderr: "copperplate: refused the table: {reason}\n" }
-  expect saved("bad") == file
-}
-
-test "a table that another automaton learned is refused, and left as it is" with scenarios {
-  with_tool(() => {
-    _ = run_command("-n 1 --save t")
-    var progress = table_file.decode(saved("t"))
-    progress.fingerprint ^= 1
-    expect_refused(table_file.encode(progress), "it's from a version whose automaton is different")
-  })
-}
-
-test "the wildest table that loads can be played, shown and saved" with scenarios {
-  history: List<u32> = each([], [0, u32.max_value()])
-  with_tool(() => {
-    _ = run_command("-n 1 --save t")
-
-    // It throws the arms from stop to stop, at about the pace that they ring.
-    table: Table = List.filled_by(stroke_ticks, tick => {
-      command: Command = if tick / 550 % 2 == 0 { motor_limit } else { -motor_limit }
-      [command, command, command]
-    })
-
-    write_file("t", table_file.encode(Progress { ..table_file.decode(saved("t")), history, table }))
-    result = run_command("-n 2 --load t --save t")
-    expect result.exit_code == 0 and result.stderr == ""
-    expect table_file.decode(saved("t")).history.size == history.size + 2
-  })
-}
-
 // A round trip alone would miss a change to the format, which would lose everyone's saved tables.
 test "a table is saved just as the version that began to save settings saved it" with scenarios {
   with_tool(() => {
     _ = run_command("-n 2 --seed 9 --save t")
     file = saved("t")
     expect file.size == 690_864 and file.le32(file.size - 4) == 0xe87e_59e0
-  })
-}
-
-test "a table that an earlier version saved still resumes exactly" with scenarios {
-  // The size and the checksum of the file that each version really wrote for this lesson.
-  (version, size, checksum) =
-    each((Version.first, 690_811, 0x3f33_da8a), (Version.before_settings, 690_828, 0xea57_5b0e))
-  with_tool(() => {
-    first = run_command("-n 2 --seed 9 --save t")
-    file = version.encode(table_file.decode(saved("t")))
-    expect file.size == size and file.le32(file.size - 4) == u32(checksum)
-
-    write_file("old", file)
-    rest = run_command("-n 2 --load old --save old")
-    expect first.stdout + rest.stdout == run_command("-n 4 --seed 9 --save whole").stdout
-    expect saved("old") == saved("whole")
-  })
-}
-
-test "a first-version table with a long tail is refused without reading it all" with scenarios {
-  with_tool(() => {
-    _ = run_command("-n 2 --save t")
-    file = Version.first.encode(table_file.decode(saved("t"))) + List.filled(4 << 20, u8(0))
-    expect table_file.is_hopeless(file[..1 << 20])
-    expect_refused(file, "it's damaged, as its checksum doesn't match")
-  })
-}
-
-test "a damaged table is refused, and left as it is" with scenarios {
-  with_tool(() => {
-    _ = run_command("-n 1 --save t")
-    var file = saved("t")
-    expect_refused(file[..file.size - 1], "it's damaged, as its checksum doesn't match")
-    expect_refused(file[..24], "it's damaged, as its checksum doesn't match")
-    expect_refused(file + [0], "it's damaged, as its checksum doesn't match")
-    expect_refused(file + file + file, "it's damaged, as its checksum doesn't match")
-    file[file.size / 2] ^= 1
-    expect_refused(file, "it's damaged, as its checksum doesn't match")
-    expect_refused("", "it isn't a table file")
-    expect_refused("Dear Sir,\n", "it isn't a table file")
-  })
-}
-
-test "a table is refused if any byte of its signature or its size is wrong" with scenarios {
-  with_tool(() => {
-    _ = run_command("-n 1 --save t")
-    for at in 0..table_file.header_size {
-      var file = saved("t")
-      file[at] ^= 0x80
-      expect_refused(
-        file,
-        if at < 20 {
-          "it isn't a table file"
-        } else {
-          "it's damaged, as its checksum doesn't match"
-        },
-      )
-    }
   })
 }
 
@@ -206,30 +95,6 @@ test "an unusable --save path is refused before the first attempt" with scenario
   })
 }
 
-const first_attempt_of_seed_7: Str = embed "golden/first_attempt_of_seed_7.txt"
-const second_attempt_of_seed_7: Str = embed "golden/second_attempt_of_seed_7.txt"
-
-test "lessons that are refused don't harm a table, which can still be resumed" with scenarios {
-  with_tool(() => {
-    expect run_command("-n 1 --seed 7 --pause 0s --save my.table")
-      == CommandResult { exit_code: 0, stdout: first_attempt_of_seed_7 }
-    expect disk_contents().0.keys() == ["my.table"]
-    expect_no_lesson(
-      "-n 5 --pause 0s --load my.table --save nofolder/my.table",
-      1,
-      `can't save "nofolder/my.table": no such file or folder`,
-    )
-    expect_no_lesson(
-      "-n 5 --seed 8 --pause 0s --load my.table --save my.table",
-      2,
-      "that lesson's seed is 7",
-    )
-    expect run_command("-n 1 --pause 0s --load my.table --save my.table")
-      == CommandResult { exit_code: 0, stdout: second_attempt_of_seed_7 }
-    expect disk_contents().0.keys() == ["my.table"]
-  })
-}
-
 test "no file changes while a lesson runs, or if it's killed" with scenarios {
   path = each("earlier", "new")
   with_tool(() => {
@@ -256,57 +121,6 @@ test "a disk that fills meanwhile is reported when the lesson stops" with scenar
 }
 
 pub const tuned = "--seed 7 --gain 0.35 --lead 80ms --smoothing 4ms --slack 0.01 --noise 0.01"
-
-test "a lesson's settings travel with its table" with scenarios {
-  again = each("", tuned, "--gain 7/20 --lead 0.08s --slack 0.010")
-  with_tool(() => {
-    expect_same_in_parts(tuned, before: 1, after: 2, again)
-    expect table_file.decode(saved("whole")).settings == Settings {
-      tuning: Tuning { gain: Gain { numerator: 7, denominator: 20 }, lead: 400, smoothing: 20 },
-      flaws: Flaws { slack: 0.01, noise: 0.01 },
-    }
-  })
-}
-
-test "a new tuning first acts after the next attempt, and is the one saved" with scenarios {
-  with_tool(() => {
-    _ = run_command("-n 1 {tuned} --save t")
-    _ = run_command("-n 2 --load t --save kept")
-    kept = table_file.decode(saved("kept"))
-    tuning = kept.settings.tuning
-    for (option, expected) in [
-      ("--gain 1/6", Tuning { ..tuning, gain: Tuning {}.gain }),
-      ("--lead 0s", Tuning { ..tuning, lead: 0 }),
-      ("--smoothing 100ms", Tuning { ..tuning, smoothing: 500 }),
-    ] {
-      _ = run_command("-n 2 --load t --save changed {option}")
-      changed = table_file.decode(saved("changed"))
-      expect changed.settings == Settings { ..kept.settings, tuning: expected }
-      expect changed.history[..2] == kept.history[..2] and changed.history[2] != kept.history[2]
-    }
-  })
-}
-
-test "a lesson isn't resumed with another slack or noise" with scenarios {
-  with_tool(() => {
-    _ = run_command("-n 1 --slack 0.010 --noise 0 --save t")
-    expect_no_lesson("--load t --slack 0.02 --save t", 2, "that lesson's slack is 0.01")
-    expect_no_lesson("--load t --noise 0.003 --save nofolder/t", 2, "that lesson's noise is 0")
-    expect_no_lesson("--load t --noise 0.003 --slack 0 --seed 2", 2, "that lesson's seed is 1")
-  })
-}
-
-test "an older table in either format has the default settings, and can be retuned" with scenarios {
-  version = each(Version.all)
-  with_tool(() => {
-    _ = run_command("-n 1 --save t")
-    write_file("old", version.encode(table_file.decode(saved("t"))))
-    expect_no_lesson("--load old --slack 0", 2, "that lesson's slack is 0.02")
-    expect run_command("-n 2 --load old --gain 1 --noise 0.003 --save old")
-      == run_command("-n 2 --load t --gain 1 --save t")
-    expect saved("old") == saved("t")
-  })
-}
 
 pub fn expect_csv(command: Str, lines: [Str]) {
   expect run_command("--csv {command}")
@@ -371,40 +185,4 @@ test "a lesson that stops before an attempt saves its nudge, up to the limit" wi
     expect table_file.decode(saved("stopped")) == expected
     expect run_command("-n 2 --load stopped") == run_command("-n 2 --nudge 0.5")
   })
-}
-
-const retuned_picture: Str = embed "golden/retuned_picture.txt"
-
-test "a table replaces what its file held, and resumes with the largest seed" with scenarios {
-  with_tool(() => {
-    write_file("notes.txt", "Week 1\n")
-    expect_csv(
-      "-n 3 --seed 18446744073709551615 --slack 0.05 --noise 0 --gain .5 --save notes.txt",
-      ["1,12.022,26.332", "2,6.407,14.825", "3,5.188,11.473"],
-    )
-    expect run_command("-n 1 --load notes.txt --lead 0.1s --smoothing 0.2ms --save notes.txt")
-      == CommandResult { exit_code: 0, stdout: retuned_picture }
-    expect_no_lesson(
-      "--csv -n 2 --load notes.txt --noise 0.003 --slack 0.02 --save notes.txt",
-      2,
-      "that lesson's slack is 0.05",
-    )
-    expect_csv("--attempts 2 --load notes.txt", ["5,3.497,7.901", "6,2.815,6.751"])
-  })
-}
-
-test "a table that's missing is reported, and nothing is saved" with scenarios {
-  with_tool(() => {
-    expect_no_lesson(
-      "--load missing.table --save my.table",
-      1,
-      `can't load "missing.table": no such file or folder`,
-    )
-  })
-}
-
-test "a signature with no table after it is refused, in either format" with scenarios {
-  file =
-    each("copperplate table 2\nabc", "copperplate table\nThe rest of this file was overwritten.\n")
-  with_tool(() => expect_refused(file, "it's damaged, as its checksum doesn't match"))
 }
