@@ -252,7 +252,7 @@ arms' motors and sensors, and it never calls the simulation directly.
 - Every attempt has a dot in the chart, in its column and at its height. Generated lessons, at many
   sizes of chart, are compared dot for dot with a slow model.
 - A lesson that a signal stops prints just the attempts that it saves, and one whose reader has
-  stalled is still saved. That's tried with files, pipes and terminals (test/stopping.py), and so is
+  stalled is still saved. That's tried with files, pipes and terminals (test/signals.py), and so is
   a second SIGINT.
 - The physics, the filters, the marking, the display, `--csv`, the options and the speed.
 - A file in the first format, which has no size, is refused if it's cut short or extended.
