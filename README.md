@@ -240,13 +240,13 @@ arms' motors and sensors, and it never calls the simulation directly.
 ## What's only tested
 - With the defaults, the error falls, and settles at a floor that slack and noise set. That it stays
   there is tested in two ways. Without slack or noise, a tremor in the table has to fade in one
-  attempt, in each joint and at each of 108 pitches up to 2,500 Hz. With them, test/floor.sh follows
-  a lesson for 6,000 attempts, and slow/long_lesson.sh for 20,000.
+  attempt, in each joint and at each of 108 pitches up to 2,500 Hz. With them, test/error_stays_low.sh follows
+  a lesson for 6,000 attempts, and slow/error_stays_low.sh for 20,000.
 - No allowed settings crash the simulation or the display. That's tried at the ends of the ranges,
   and with generated settings.
 - A new gain, lead or smoothing first acts after the next attempt.
 - The experiments above run as they're shown, and give those figures (test/experiments.sh, and for
-  the longer lessons, slow/drift.sh).
+  the longer lessons, slow/longer_experiments.sh).
 - A table from an earlier build resumes exactly. The fingerprint would miss a change that doesn't
   show in two attempts, so a test also holds a 300-attempt lesson to the first version's result.
 - Every attempt has a dot in the chart, in its column and at its height. Generated lessons, at many

@@ -1,16 +1,16 @@
 #!/bin/sh
 # Checks that the error stays at its floor, since a slightly unstable tuning looks fine for the
 # first few thousand attempts. It takes about a minute.
-# Usage: long_lesson.sh PROGRAM [SEED] [ATTEMPTS]
+# Usage: error_stays_low.sh PROGRAM [SEED] [ATTEMPTS]
 set -eu
+. "$(dirname "$0")/../test/helpers.sh"
 
 wanted=${3:-20000}
-"$1" --attempts "$wanted" --pause 0s --seed "${2:-1}" | awk -v wanted="$wanted" '
-  $NF == "mm" && $(NF - 2) == "rms" {
-    attempts += 1
-    if (attempts < 300) next
-    total += $(NF - 1)
-    if ($(NF - 1) > highest) highest = $(NF - 1)
+"$1" --attempts "$wanted" --pause 0s --seed "${2:-1}" | rms_of_pictures | awk -v wanted="$wanted" '
+  { attempts = $1 }
+  attempts >= 300 {
+    total += $2
+    if ($2 > highest) highest = $2
   }
   END {
     mean = total / (attempts - 299)
