@@ -53,7 +53,8 @@ These are the rules that neither SPEC.md nor README.md gives.
 ### Saving and loading
 - An unusable `--save` path gets a "can't save" line and no output. That's a path whose folder is
   missing, that goes through a plain file, that is a folder or ends in a slash, a named pipe, a name
-  that's too long, a place where the user may not save, or a disk that can't even take an empty file.
+  that's too long, a place where the user may not save, or a disk that can't even take an empty
+  file.
 - The `--load` file, a link (even to a file that isn't there yet) and the null device are usable.
 - If the save fails after a signal, nothing more is printed but the reason.
 - If two lessons save to one file, the later save wins.

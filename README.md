@@ -1,7 +1,25 @@
 # copperplate
 
-A wobbly automaton teaches itself to write, by iterative learning control, while you watch. Its
-first attempt is a scrawl, about 10 mm off. This is its 300th:
+This program lets a student of control watch a clumsy machine learn to write. It simulates an
+automaton whose pen arms have springy joints, slack gears and noisy sensors. The automaton writes
+the same phrase again and again in your terminal, and its scrawl turns into copperplate.
+
+It learns by **iterative learning control**, which is a way to improve at a task that repeats. The
+machine doesn't steer while it writes. It plays a stored list of motor commands, and records how far
+it strayed. Afterward it adds a share of that error to the commands, so that the next attempt starts
+out already correcting for the last one's mistakes.
+
+This page uses a few words in a sense of its own:
+- An **attempt**, or a stroke, writes the whole phrase once. A **lesson** is a series of attempts.
+- A **tick** is one step of the automaton's time, which is 0.2 ms. An attempt has 50,000 of them.
+- The **table** is the stored list of commands, with one for each motor at each tick. It's all that
+  the automaton learns.
+- The **firmware** is the automaton's own program, which plays the table and corrects it.
+- The **error** is the pen's distance from where the **copybook**, the perfect phrase, has it. Each
+  attempt is marked by its root mean square (rms) error, and by its worst.
+- The **floor** is the level at which the error stops falling, because of the slack and the noise.
+
+The first attempt is about 10 mm off. This is the 300th:
 
 ```text
 ╭──────────────────────────────────────────────────────────╮ Attempt 300
@@ -31,52 +49,39 @@ The chart leaves no attempt out. Where several share a column of dots, it covers
 so even one bad attempt in a long lesson shows.
 
 ## Running it
-It needs a terminal whose font has braille, and draws larger in a larger window.
+You need Stet to build the program, and a terminal whose font has braille. From the top of this
+project, build it and watch a lesson of 300 attempts, which takes half a minute:
 
     stet build -o tmp/copperplate
-    tmp/copperplate                                      # 300 attempts, in half a minute
-    tmp/copperplate --pause 0s                           # the same, in about a second
+    tmp/copperplate
+
+It draws larger in a larger window. With `--pause 0s`, the same lesson takes a second or two. Ctrl-C
+stops it early, and `--help` lists all the options.
+
+To get figures that you can plot, add `--csv`. It makes no pauses, and prints a line in place of
+each picture, as the attempt ends. Here `-n` asks for just three attempts:
+
+    tmp/copperplate --csv -n 3
+
+```csv
+attempt,rms_mm,worst_mm
+1,10.106,24.035
+2,7.985,19.248
+3,6.407,15.453
+```
+
+`--save` writes the table to a file when the lesson stops, even if Ctrl-C stopped it, and replaces
+whatever the file held. `--load` resumes the lesson, which then goes on exactly as if it had never
+stopped. `--seed` chooses the sensors' noise, so the same seed gives the same lesson. The second of
+these commands makes attempts 21 to 100:
+
     tmp/copperplate -n 20 --seed 7 --save tmp/my.table
-    tmp/copperplate -n 80 --load tmp/my.table            # attempts 21 to 100
-
-Ctrl-C stops the lesson, and `--save` still saves it, unless you force the stop. A second Ctrl-C or
-SIGINT, 200 ms or more after the first signal, ends the program at once, and loses the lesson if it
-hasn't been saved yet. The save usually takes an instant, but a terminal that has stopped reading
-can hold it up for two seconds. Left alone, the lesson is then saved, and the program ends about
-five seconds after the signal. That's its limit, so a disk that needs longer to save loses the
-lesson too.
-
-The exit code is 1 for a table that's refused or can't be read or saved, 2 for a wrong option, and 3
-if output was lost. After a signal it's the signal's, such as 130, even if the save then failed,
-which is reported on stderr.
-
-After SIGINT, SIGTERM or SIGHUP, the last attempt that's printed is whole, and is the last one
-saved. So the output of a stopped lesson and of its resumption has every attempt exactly once. A
-reader that's behind gets three seconds after the save to make room for that attempt. If it doesn't,
-it counts as stalled, and the attempt is saved but may be missing or cut short, as when output is
-lost.
-
-A `--save` path that can't be used is refused before the first attempt, and missing folders aren't
-made. What can't be foreseen, such as a full disk, is reported when the lesson stops, and the lesson
-is lost. That also goes for a few odd places, such as a link to a file in /sys, or to someone else's
-in a sticky folder. The path is tried with a hidden file beside it, which is removed at once. Only a
-kill in that instant leaves it, and the next save removes it.
-
-- `--save` replaces whatever its file held, even a longer lesson or something that isn't a table.
-- A lesson is saved once, when it stops, so SIGKILL, SIGQUIT or a power cut loses all of that run.
-- A lesson can be resumed only with its own seed, slack and noise. Another value is refused, with
-  exit code 2.
-- A lesson has no longest length, so a damaged file may be read into memory as far as the size that
-  it claims, before it's refused.
-
-A table suits only the automaton that learned it. So its file has a fingerprint, which is a checksum
-of a two-attempt lesson that's run as the program is built. If you change the physics, the lettering
-or the learning's code in a way that shows in those two attempts, the fingerprint changes by itself,
-and older tables are refused, with no way to override that. A change that shows only later, or only
-with other settings than the defaults, leaves it as it was. A file in the first format has no
-fingerprint, and is taken to be this automaton's.
+    tmp/copperplate -n 80 --load tmp/my.table
 
 ## Tuning the lesson
+A lesson has five settings. The first three decide how the firmware learns, and the last two decide
+how clumsy the machine is.
+
 | Option | Meaning | Allowed | Default |
 |-|-|-|-|
 | `--gain` | the share of the smoothed error that's added | 0 to 2 | 1/6 |
@@ -94,12 +99,9 @@ limit. Each picture ends with its settings, unless they're all the defaults.
 lightly, so that tremors can't build up. With no gain, nothing puts back what that rubs away, so a
 settled lesson fades from 0.10 mm to 1.08 in 3,000 attempts.
 
-A table file holds its settings, and a resumed lesson keeps each one that isn't given again. A new
-gain, lead or smoothing first acts in the correction after the next attempt. Tables from earlier
-versions load with the defaults, but those versions refuse the tables that this one saves.
-
-`--csv` prints figures to plot in place of the pictures, with no pauses: the heading
-`attempt,rms_mm,worst_mm`, and then a line such as `1,10.106,24.035` as each attempt ends.
+A table file holds its settings, and a resumed lesson keeps each one that isn't given again. You can
+give it a new gain, lead or smoothing, which first acts in the correction after the next attempt,
+and is the one that's saved. Its seed, slack and noise can't change.
 
 ## Nudging the table
 `--nudge RADIANS` disturbs a new or a resumed lesson. Once, before the run's first attempt, it adds
@@ -165,8 +167,8 @@ stays at about 0.1 mm. So even a long level stretch doesn't show that a learning
 
 ## How it works
 Two arms meet at the pen, and a third joint presses the nib to swell the downstrokes. Each joint is
-a lagging motor, a gear with slack, and a spring that rings at 4 to 5 Hz (src/joint.stet). A stroke,
-which is one attempt at the whole phrase, is 50,000 ticks, or ten seconds of the automaton's time.
+a lagging motor, a gear with slack, and a spring that rings at 4 to 5 Hz (src/joint.stet). An
+attempt takes ten seconds of the automaton's time.
 
 The firmware (src/firmware.stet) plays its table with no feedback, records the goal less each
 sensor's reading, and afterward corrects the table, in whole numbers:
@@ -182,6 +184,52 @@ sees. This is where its rms settles with the default tuning, over a few thousand
 | only noise | 0.07 mm |
 | only slack | 0.05 mm |
 | neither | 0.01 mm |
+
+## Limits
+### Stopping a lesson
+Ctrl-C (SIGINT), SIGTERM and SIGHUP stop the lesson, and `--save` still saves it. The last attempt
+that's printed is whole, and is the last one saved. So the output of a stopped lesson and of its
+resumption has every attempt exactly once.
+
+- A reader that's behind gets three seconds after the save to make room for that last attempt. If it
+  doesn't, it counts as stalled, and the attempt is saved but may be missing or cut short, as when
+  output is lost.
+- The save usually takes an instant, but a terminal that has stopped reading can hold it up for two
+  seconds. Left alone, the lesson is then saved, and the program ends about five seconds after the
+  signal. That's its limit, so a disk that needs longer to save loses the lesson.
+- A second Ctrl-C or SIGINT, 200 ms or more after the first signal, forces the stop. It ends the
+  program at once, and loses the lesson if it hasn't been saved yet.
+- A lesson is saved once, when it stops, so SIGKILL, SIGQUIT or a power cut loses all of that run.
+
+### Saving a table
+- `--save` replaces whatever its file held, even a longer lesson or something that isn't a table.
+- A `--save` path that can't be used is refused before the first attempt, and missing folders aren't
+  made.
+- What can't be foreseen, such as a full disk, is reported when the lesson stops, and the lesson is
+  lost. That also goes for a few odd places, such as a link to a file in /sys, or to someone else's
+  file in a sticky folder.
+- The path is tried with a hidden file beside it, which is removed at once. Only a kill in that
+  instant leaves it, and the next save removes it.
+
+### Loading a table
+- A lesson can be resumed only with its own seed, slack and noise. Another value is refused, with
+  exit code 2.
+- A damaged file is refused. A lesson has no longest length, so the file may first be read into
+  memory as far as the size that it claims.
+- Tables from earlier versions load with the default settings. They're saved again in today's
+  format, which those versions refuse.
+- A table suits only the automaton that learned it. So its file has a fingerprint, which is a
+  checksum of a two-attempt lesson that's run as the program is built. If you change the physics,
+  the lettering or the learning's code in a way that shows in those two attempts, the fingerprint
+  changes by itself, and older tables are refused, with no way to override that. A change that shows
+  only later, or only with other settings than the defaults, leaves it as it was.
+- A file in the first format has no fingerprint. It's taken to be the first automaton's, which is
+  still today's.
+
+### Exit codes
+The exit code is 1 for a table that's refused or can't be read or saved, 2 for a wrong option, and 3
+if output was lost. After a signal it's the signal's, such as 130, even if the save then failed,
+which is reported on stderr.
 
 ## What's proved
 These proofs begin once the options have been read, and don't cover what's shown. Reading the
@@ -240,13 +288,14 @@ arms' motors and sensors, and it never calls the simulation directly.
 ## What's only tested
 - With the defaults, the error falls, and settles at a floor that slack and noise set. That it stays
   there is tested in two ways. Without slack or noise, a tremor in the table has to fade in one
-  attempt, in each joint and at each of 108 pitches up to 2,500 Hz. With them, test/error_stays_low.sh follows
-  a lesson for 6,000 attempts, and slow/error_stays_low.sh for 20,000.
+  attempt, in each joint and at each of 108 pitches up to 2,500 Hz. With them,
+  test/error_stays_low.sh follows a lesson for 6,000 attempts, and slow/error_stays_low.sh for
+  20,000.
 - No allowed settings crash the simulation or the display. That's tried at the ends of the ranges,
   and with generated settings.
 - A new gain, lead or smoothing first acts after the next attempt.
-- The experiments above run as they're shown, and give those figures (test/experiments.sh, and for
-  the longer lessons, slow/longer_experiments.sh).
+- The commands above run as they're shown, and give those figures (test/first_lesson.sh,
+  test/experiments.sh, and for the longer lessons, slow/longer_experiments.sh).
 - A table from an earlier build resumes exactly. The fingerprint would miss a change that doesn't
   show in two attempts, so a test also holds a 300-attempt lesson to the first version's result.
 - Every attempt has a dot in the chart, in its column and at its height. Generated lessons, at many
@@ -254,7 +303,8 @@ arms' motors and sensors, and it never calls the simulation directly.
 - A lesson that a signal stops prints just the attempts that it saves, and one whose reader has
   stalled is still saved. That's tried with files, pipes and terminals (test/signals.py), and so is
   a second SIGINT.
-- The physics, the filters, the marking, the display, `--csv`, the options and the speed.
+- The physics, the filters, the marking, the display, `--csv`, the options and the speed are only
+  tested.
 - A file in the first format, which has no size, is refused if it's cut short or extended.
   A good one loads, however long its lesson was.
 - Loading a table with a long tail reads about twice the size that the table gives, at most.
@@ -265,5 +315,24 @@ arms' motors and sensors, and it never calls the simulation directly.
 - A crash or a failing disk during a save leaves the old table or the new one.
 
 ## What's checked at run time
-That the phrase itself is within the motors' limits, that the simulated pen's place is finite, that
-each sensor's angle is a number, and that a gain that was read is in lowest terms.
+As it runs, the program checks that the phrase itself is within the motors' limits, that the
+simulated pen's place is finite, that each sensor's angle is a number, and that a gain that was read
+is in lowest terms.
+
+## Finding your way in the code
+src/main.stet runs a lesson from start to finish, and the other modules in src/ each do one part:
+
+| Job | Modules |
+|-|-|
+| Reading the options | command_line, setting_text, settings, tuning |
+| Starting or loading a lesson, and making its attempts | starting, lesson |
+| Learning | firmware, hardware |
+| Simulating the machine | automaton, joint, linkage, pen |
+| Shaping the phrase | copybook, lettering |
+| Drawing and printing | output, display, page, chart, canvas |
+| Saving a table and reading it back | table_file, first_format, save_path |
+
+A module's tests are beside it, and those in src/end_to_end/ run the whole command on a simulated
+machine. The scripts in test/ try the built program. `stet prove --thorough` proves the claims, and
+`stet test --thorough --scripts` runs all those tests. The scripts in slow/ take minutes, so they're
+run by hand, with the built program's path. NOTES.md has the rules that a change has to keep.
